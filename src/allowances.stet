@@ -1,0 +1,74 @@
+// Keeps account of how long one reader has been held, and decides how long it may be held next.
+
+// A signal is sent a little after it's due. Each pause leaves this much of its limits unused, so
+// that a late end still keeps within them.
+pub const slack = 25ms
+
+// A pause that's under way, and is due to end at `until`.
+pub data Pause { since: MonotonicTime, until: MonotonicTime }
+
+pub type Allowance {
+  pub readonly total: Duration,
+  pub readonly max_pause: Duration,
+  pub readonly spent: Duration = 0s,  // in pauses that have ended
+  pub readonly pause: Pause? = none,
+}
+  // A pause that's under way can run to its end, and its slack, within both limits.
+  claim if @pause is some(pause) { fits(pause, @spent, @total, @max_pause) }
+
+spec fn fits(pause: Pause, spent: Duration, total: Duration, max_pause: Duration) -> Bool {
+  longest = (pause.until - pause.since).micros() + slack.micros()
+  pause.since < pause.until
+    and longest <= max_pause.micros()
+    and spent.micros() + longest <= total.micros()
+}
+
+pub fn Allowance.new(total: Duration, max_pause: Duration) -> Allowance {
+  claim result.total == total and result.max_pause == max_pause
+  claim result.spent == 0s and result.pause is none
+
+  Allowance { total, max_pause }
+}
+
+// Whether what's left is too little for another pause.
+pub fn Allowance.is_used_up(self) -> Bool { @total - @spent <= slack }
+
+// The longest pause that may begin now, if there's room for one.
+pub fn Allowance.next_pause(self, now: MonotonicTime) -> Pause? {
+  claim if result is some(pause) { pause.since == now and @allows(pause) }
+
+  until = now + (min(@max_pause, @total - @spent) - slack)
+  if @pause is none and now < until { Pause { since: now, until } } else { none }
+}
+
+pub spec fn Allowance.allows(self, pause: Pause) -> Bool {
+  @pause is none and fits(pause, @spent, @total, @max_pause)
+}
+
+pub fn Allowance.begin(edit self, pause: Pause) {
+  proved require @allows(pause)
+
+  @pause = pause
+}
+
+// Charges the time that the pause really took, even if it ended late, and returns that time.
+pub fn Allowance.end(edit self, ended: MonotonicTime) -> Duration {
+  require @pause is some(pause) and pause.since <= ended
+  claim @pause is none and @spent == old @spent + result
+  claim old @pause is some(pause) and result == ended - pause.since
+
+  // If the pause ended on time, the reader is still within its allowance.
+  claim if old @pause is some(pause) and ended <= pause.until + slack {
+    @spent <= @total and result <= @max_pause
+  }
+
+  pause = @pause.take() else panic("a pause is under way")
+  held = ended - pause.since
+  @spent += held
+  held
+}
+
+// All the time that the reader has been held, counting a pause that's under way.
+pub fn Allowance.held(self, now: MonotonicTime) -> Duration {
+  if @pause is some(pause) { @spent + (now - pause.since) } else { @spent }
+}
