@@ -1,0 +1,13 @@
+// The things that happen to readers, as they're reported.
+import ./readers { GroupId, Pid, Reader }
+import ./scans { Break }
+
+pub type Departure = broke(Break) | too_slow | out_of_reach
+
+pub type Change = joined(GroupId) | left(GroupId, Departure)
+
+pub data Event { name: Text, pid: Pid, change: Change }
+
+pub fn about(reader: Reader, take change: Change) -> Event {
+  Event { name: reader.name, pid: reader.process.pid, change }
+}

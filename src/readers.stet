@@ -1,0 +1,105 @@
+// What's known about one process that has, or has had, a watched file open.
+import ./allowances { Allowance }
+import ./policy { Policy }
+import ./scans { Break, Cursor, FileId, Offset, Tracker }
+
+// Process 1 can't be stopped by a signal, so it's never a reader.
+pub type Pid = Int where 2 <= it, "has to be a process id above 1"
+
+// The start time tells a process from a later one that gets the same pid.
+pub data ProcessId { pid: Pid, start_time: Int }
+
+pub data GroupId { file: FileId, number: Int }
+
+// What one look at a process found.
+pub data Sighting {
+  name: Text,
+  cursors: List<Cursor>,  // those on watched files
+}
+
+pub type Reader {
+  pub readonly process: ProcessId,
+  pub readonly name: Text,
+  pub readonly tracker: Tracker,
+  pub readonly group: GroupId? = none,
+  pub allowance: Allowance,
+  pub readonly slow_for: Duration = 0s,
+  last_look: MonotonicTime,
+  held_at_last_look: Duration = 0s,
+}
+  // A group's members are all scanning the group's own file.
+  claim if @group is some(group) {
+    @tracker.scan is some(scan) and scan.cursor.file == group.file
+  }
+
+pub fn Reader.new(process: ProcessId, policy: Policy, now: MonotonicTime) -> Reader {
+  claim result.allowance.total == policy.allowance
+  claim result.allowance.max_pause == policy.max_pause
+
+  Reader {
+    process,
+    name: "",
+    tracker: Tracker.new(),
+    allowance: Allowance.new(policy.allowance, policy.max_pause),
+    last_look: now,
+  }
+}
+
+pub fn Reader.file(self) -> FileId? { @tracker.scan?.cursor.file }
+pub fn Reader.offset(self) -> Offset? { @tracker.scan?.cursor.offset }
+pub fn Reader.speed(self) -> F64? { (try @tracker.scan).speed() }
+pub fn Reader.is_paused(self) -> Bool { @allowance.pause is not none }
+
+// How long it has been free to run since the last look.
+fn Reader.running_time(self, now: MonotonicTime) -> Duration {
+  (now - @last_look) - (@allowance.held(now) - @held_at_last_look)
+}
+
+// Takes in a new look. If the reader's scan has ended, it leaves its group, and this says why.
+pub fn Reader.observe(
+  edit self,
+  sighting: Sighting,
+  now: MonotonicTime,
+  stall: Duration,
+) -> Break? {
+  // It only keeps its group if it hasn't sought backward, stalled or changed files.
+  claim if @group is not none {
+    @group == old @group
+      and old @tracker.scan is some(scan)
+      and scans.goes_on(scan, sighting.cursors, (old self).running_time(now), stall)
+  }
+
+  // Nothing that a reader does wins back any of its allowance.
+  claim @allowance == old @allowance
+
+  ran = @running_time(now)
+  @name = sighting.name
+  @last_look = now
+  @held_at_last_look = @allowance.held(now)
+
+  ending = try @tracker.follow(sighting.cursors, ran, stall)
+  @group = none
+  ending
+}
+
+pub fn Reader.join(edit self, group: GroupId) {
+  proved require @file() == group.file
+
+  @group = group
+  @slow_for = 0s
+}
+
+pub fn Reader.leave(edit self) { @group = none }
+
+// Time at speed pays off time spent slow, and doesn't wipe it out, so that short bursts can't keep
+// a slow reader in its group.
+pub fn Reader.note_pace(edit self, is_slow: Bool, elapsed: Duration) {
+  @slow_for = if is_slow { @slow_for + elapsed } else { max(@slow_for - elapsed, 0s) }
+}
+
+// Two readers that share a group are reading the very same file.
+pub proof fn companions_share_a_file(a: Reader, b: Reader) {
+  claim if a.group is not none and a.group == b.group {
+    a.file() is not none and a.file() == b.file()
+  }
+}
