@@ -4,6 +4,9 @@
 // that a late end still keeps within them.
 pub const slack = 25ms
 
+// A reader runs for at least this long between pauses, so that they can't add up to one long one.
+const rest = 20ms
+
 // A pause that's under way, and is due to end at `until`.
 pub data Pause { since: MonotonicTime, until: MonotonicTime }
 
@@ -12,6 +15,7 @@ pub type Allowance {
   pub readonly max_pause: Duration,
   pub readonly spent: Duration = 0s,  // in pauses that have ended
   pub readonly pause: Pause? = none,
+  rests_until: MonotonicTime = MonotonicTime.distant_past(),
 }
   // A pause that's under way can run to its end, and its slack, within both limits.
   claim if @pause is some(pause) { fits(pause, @spent, @total, @max_pause) }
@@ -38,7 +42,7 @@ pub fn Allowance.next_pause(self, now: MonotonicTime) -> Pause? {
   claim if result is some(pause) { pause.since == now and @allows(pause) }
 
   until = now + (min(@max_pause, @total - @spent) - slack)
-  if @pause is none and now < until { Pause { since: now, until } } else { none }
+  if @pause is none and @rests_until <= now < until { Pause { since: now, until } } else { none }
 }
 
 pub spec fn Allowance.allows(self, pause: Pause) -> Bool {
@@ -65,6 +69,7 @@ pub fn Allowance.end(edit self, ended: MonotonicTime) -> Duration {
   pause = @pause.take() else panic("a pause is under way")
   held = ended - pause.since
   @spent += held
+  @rests_until = ended + rest
   held
 }
 

@@ -5,7 +5,8 @@ test "pauses are brief, and stop when the allowance is used up" {
     allowance.begin(pause)
     expect allowance.next_pause(now) is none
     lengths.push(allowance.end(pause.until))
-    now = pause.until + 1s
+    expect allowance.next_pause(pause.until + 19ms) is none
+    now = pause.until + 20ms
   }
 
   expect lengths == [375ms, 375ms, 225ms]
@@ -44,7 +45,7 @@ test "pauses that end within their slack never exceed the allowance" (
     ended = pause.until + Duration.from_ms(late_ms)
     _ = allowance.end(ended)
     held += ended - now
-    now = ended
+    now = ended + 20ms
   }
 
   expect held <= total

@@ -4,7 +4,16 @@ import ./scans { Break }
 
 pub type Departure = broke(Break) | too_slow | out_of_reach
 
-pub type Change = joined(GroupId) | left(GroupId, Departure)
+// Why a pause ended.
+pub type Release = caught_up | time_up | left_group | exited | shutting_down
+
+pub type Change =
+  | joined(GroupId)
+  | left(GroupId, Departure)
+  | paused(lead: Int)
+  | resumed(held: Duration, Release)
+  | used_up_allowance
+  | refused_signal
 
 pub data Event { name: Text, pid: Pid, change: Change }
 

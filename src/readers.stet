@@ -11,18 +11,27 @@ pub data ProcessId { pid: Pid, start_time: Int }
 
 pub data GroupId { file: FileId, number: Int }
 
+// Whether a process can be paused without harm.
+pub type Condition =
+  | running
+  | stopped     // by a signal or a debugger
+  | foreground  // a shell's foreground job, which would lose its terminal if it stopped
+
 // What one look at a process found.
 pub data Sighting {
   name: Text,
+  condition: Condition = :running,
   cursors: List<Cursor>,  // those on watched files
 }
 
 pub type Reader {
   pub readonly process: ProcessId,
   pub readonly name: Text,
+  pub readonly condition: Condition = :running,
   pub readonly tracker: Tracker,
   pub readonly group: GroupId? = none,
   pub allowance: Allowance,
+  pub refuses_signals: Bool = false,
   pub readonly slow_for: Duration = 0s,
   last_look: MonotonicTime,
   held_at_last_look: Duration = 0s,
@@ -74,6 +83,7 @@ pub fn Reader.observe(
 
   ran = @running_time(now)
   @name = sighting.name
+  @condition = sighting.condition
   @last_look = now
   @held_at_last_look = @allowance.held(now)
 

@@ -1,0 +1,65 @@
+// Stops and continues one reader. A guard is told first, and continues it if this program can't.
+import unix { ProcessControl }
+import ./allowances { Pause }
+import ./readers { ProcessId, Reader }
+
+pub port Guard {
+  // Asks the guard to continue the process soon after `until`, or when this program ends.
+  cover(process: ProcessId, until: MonotonicTime) within 1s -> covered | lost
+
+  // Tells the guard that the process is running again.
+  uncover(process: ProcessId) within 1s -> uncovered | lost
+}
+
+pub type Failure = guard_lost | cannot_resume(readers.Pid)
+
+pub type Outcome = paused | gone | refused
+
+fn cover(process: ProcessId, until: MonotonicTime) {
+  claim if succeeds { Guard.cover(process, until) returned :covered }
+
+  if Guard.cover(process, until) is not :covered { fail Failure.guard_lost }
+}
+
+// A guard that's lost has nothing to forget, and the next `cover` reports the loss.
+fn uncover(process: ProcessId) { _ = Guard.uncover(process) }
+
+pub fn pause(edit reader: Reader, planned: Pause) -> Outcome {
+  proved require reader.allowance.allows(planned)
+
+  // Only this reader is stopped, and only once the guard has been told when to continue it.
+  claim before ProcessControl.signal_exact(pid, start_time, _) {
+    ProcessId { pid, start_time } == old reader.process
+      and cover(old reader.process, planned.until) returned _
+  }
+
+  process = reader.process
+  cover(process, planned.until)
+  match ProcessControl.signal_exact(process.pid, process.start_time, :stop) {
+    :done => {
+      reader.allowance.begin(planned)
+      :paused
+    }
+    :failed(cause) => {
+      uncover(process)
+      if cause is :missing { :gone } else { :refused }
+    }
+  }
+}
+
+// Continues a paused reader, and returns how long it was held. If it's known to have been running
+// by `ran_by`, it's only charged up to then.
+pub fn resume(edit reader: Reader, ran_by: MonotonicTime? = none) -> Duration {
+  require reader.is_paused()
+  claim if succeeds { not reader.is_paused() }
+
+  process = reader.process
+  if ProcessControl.signal_exact(process.pid, process.start_time, :cont) is :failed(cause)
+      and cause is not :missing {
+    fail Failure.cannot_resume(process.pid)
+  }
+
+  held = reader.allowance.end(ran_by else Clock.monotonic())
+  uncover(process)
+  held
+}

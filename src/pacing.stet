@@ -1,0 +1,97 @@
+// Decides which leaders are paused, and when they go on.
+import ./allowances { Pause }
+import ./brakes
+import ./events { Event, Release }
+import ./policy { Policy }
+import ./readers { Reader }
+
+// Whether a member of `reader`'s own group is more than `distance` behind it.
+pub spec fn is_ahead(reader: Reader, readers: [Reader], distance: Int) -> Bool {
+  reader.group is not none and reader.tracker.scan is some(own) and any other in readers {
+    other.group == reader.group
+      and other.tracker.scan is some(scan)
+      and own.cursor.offset - scan.cursor.offset > distance
+  }
+}
+
+// How far a reader is ahead of the rear of its group. It's 0 for the rearmost, or with no group.
+pub fn lead_of(reader: Reader, readers: [Reader]) -> Int {
+  claim result >= 0
+  claim every distance: Int {
+    if distance >= 0 { is_ahead(reader, readers, distance) == (result > distance) }
+  }
+
+  group = reader.group else return 0
+  own = reader.offset() else panic("a member is scanning")
+  var lead = 0
+  for other in readers {
+    if other.group == group and other.offset() is some(offset) { lead = max(lead, own - offset) }
+  }
+
+  lead
+}
+
+type Order = carry_on | pause(Pause) | resume(Release)
+
+// A leader is held until half of its lead is gone, so that it isn't paused again at once.
+fn order_for(reader: Reader, lead: Int, policy: Policy, now: MonotonicTime) -> Order {
+  if reader.allowance.pause is some(pause) {
+    if reader.group is none { return :resume(:left_group) }
+    if lead <= policy.lead / 2 { return :resume(:caught_up) }
+    return if now >= pause.until { :resume(:time_up) } else { :carry_on }
+  }
+
+  if lead <= policy.lead or reader.condition is not :running or reader.refuses_signals {
+    return :carry_on
+  }
+
+  :pause(reader.allowance.next_pause(now) else return :carry_on)
+}
+
+pub fn release(
+  edit reader: Reader,
+  why: Release,
+  edit log: List<Event>,
+  ran_by: MonotonicTime? = none,
+) {
+  held = brakes.resume(edit reader, ran_by)
+  log.push(events.about(reader, :resumed(held, why)))
+  if reader.allowance.is_used_up() { log.push(events.about(reader, :used_up_allowance)) }
+}
+
+fn hold(edit reader: Reader, pause: Pause, lead: Int, edit log: List<Event>) {
+  proved require reader.allowance.allows(pause)
+
+  match brakes.pause(edit reader, pause) {
+    :paused => log.push(events.about(reader, :paused(lead)))
+    :gone => {}  // The next look reports it.
+    :refused => {
+      reader.refuses_signals = true
+      log.push(events.about(reader, :refused_signal))
+    }
+  }
+}
+
+// Pauses and resumes readers, going by where they were at the latest look.
+pub fn pace(edit readers: [Reader], policy: Policy, edit log: List<Event>) {
+  // The rearmost reader in a group is never left paused, and nor is one that's in no group.
+  claim if succeeds {
+    every reader in readers {
+      if reader.is_paused() { is_ahead(reader, readers, policy.lead / 2) }
+    }
+  }
+
+  // Nor is it stopped even for a moment. Only a running reader that's too far ahead is.
+  claim before brakes.pause(reader, _) {
+    is_ahead(reader, old readers, policy.lead) and reader.condition is :running
+  }
+
+  for at in 0..readers.size {
+    lead = lead_of(readers[at], readers)
+    match order_for(readers[at], lead, policy, Clock.monotonic()) {
+      :carry_on => {}
+      :pause(pause) => hold(edit readers[at], pause, lead, edit log)
+      :resume(why) => release(edit readers[at], why, edit log)
+    }
+  }
+}

@@ -1,0 +1,99 @@
+import sim
+import tasks
+import unix { FakeProcess, Process, ProcessControl, SignalKind }
+import ./brakes { Guard }
+import ./readers { Condition, GroupId, ProcessId, Sighting }
+import ./scans { Cursor, FileId, Offset }
+
+const strip = FileId { device: 1, inode: 7 }
+const tuning = Policy { lead: 1000, allowance: 700ms }
+
+shared type FakeGuard {}
+
+FakeGuard is Guard {
+  fn cover(self, _process: ProcessId, _until: MonotonicTime) -> Guard.cover { :covered }
+  fn uncover(self, _process: ProcessId) -> Guard.uncover { :uncovered }
+}
+
+with Guard = FakeGuard {}, Process, ProcessControl = FakeProcess { live_pids: [10, 11, 12] }
+
+fn Reader.move_to(edit self, offset: Offset, condition: Condition = :running) {
+  cursors: List<Cursor> = [Cursor { descriptor: 3, file: strip, offset }]
+  _ = @observe(Sighting { name: "r", condition, cursors }, Clock.monotonic(), stall: 1h)
+}
+
+// One group, whose pids count up from 10.
+fn group_at(offsets: [Offset]) -> List<Reader> {
+  List.filled_by(offsets.size, at => {
+    var reader = Reader.new(ProcessId { pid: 10 + at, start_time: 0 }, tuning, Clock.monotonic())
+    reader.move_to(0)
+    reader.move_to(offsets[at])
+    reader.join(GroupId { file: strip, number: 1 })
+    reader
+  })
+}
+
+// Paces once, and returns the signals that were sent.
+fn signals(edit readers: [Reader]) -> List<(Int, SignalKind)> {
+  var log = List<Event>()
+  earlier = Process.sent_signals.size
+  pace(edit readers, tuning, edit log)
+  Process.sent_signals[earlier..].map(sent => (sent.pid, sent.what))
+}
+
+test "a leader is paused past the lead, and goes on when half of it is gone" {
+  var readers = group_at([100, 1100, 1101])
+  expect signals(edit readers) == [(12, :stop)]
+  readers[0].move_to(600)
+  expect signals(edit readers) == []
+  readers[0].move_to(601)
+  expect signals(edit readers) == [(12, :cont)]
+}
+
+test "readers that tie for the rear all run, and so does a reader alone" {
+  var tied = group_at([5000, 100, 100]), alone = group_at([5000])
+  expect signals(edit tied) == [(10, :stop)]
+  expect signals(edit alone) == []
+}
+
+test "a paused reader goes on when it becomes the rearmost, or leaves the group" {
+  var readers = group_at([100, 5000])
+  expect signals(edit readers) == [(11, :stop)]
+  readers[each(0, 1)].leave()
+  expect signals(edit readers) == [(11, :cont)]
+}
+
+test "each pause ends on time, and they stop when the allowance is used up" {
+  sim.set_max_delay(0ms)  // This checks deadlines to the millisecond.
+  var readers = group_at([100, 5000])
+  for length in [475ms, 200ms] {
+    expect signals(edit readers) == [(11, :stop)]
+    _ = tasks.sleep(length - 1ms)
+    expect signals(edit readers) == []
+    _ = tasks.sleep(1ms)
+    expect signals(edit readers) == [(11, :cont)]
+    _ = tasks.sleep(25ms)
+  }
+
+  expect signals(edit readers) == []
+}
+
+test "a foreground job, or a process that someone else stopped, gets no signal" {
+  var readers = group_at([100, 5000])
+  readers[1].move_to(5001, each(Condition.stopped, Condition.foreground))
+  expect signals(edit readers) == []
+}
+
+test "a process that may not be signaled isn't tried again" {
+  var readers = group_at([100, 5000])
+  ProcessControl.signal_exact.answer_next(:failed(:denied))
+  expect signals(edit readers) == []
+  expect signals(edit readers) == [] and not readers[1].is_paused()
+}
+
+test "nobody is paused without a guard" {
+  var readers = group_at([100, 5000])
+  Guard.cover.answer_next(each(:lost, :timed_out, :canceled))
+  expect signals(edit readers) fails brakes.Failure.guard_lost
+  expect Process.sent_signals.is_empty()
+}
