@@ -2,7 +2,7 @@
 import ./readers { GroupId, Pid, Reader }
 import ./scans { Break }
 
-pub type Departure = broke(Break) | too_slow | out_of_reach
+pub type Departure = broke(Break) | too_slow | out_of_reach | exited
 
 // Why a pause ended.
 pub type Release = caught_up | time_up | left_group | exited | shutting_down

@@ -1,0 +1,102 @@
+// All the readers, and the step that's taken after each look at them.
+import ./allowances
+import ./events { Event }
+import ./groups
+import ./pacing
+import ./policy { Policy }
+import ./readers { ProcessId, Reader, Sighting }
+
+// A reader is kept until it exits, even after it closes the file, so that it can't get a new
+// allowance by opening the file again.
+pub type Fleet {
+  pub readonly policy: Policy,
+  pub readonly readers: List<Reader> = [],
+  pub readonly groups_founded: Int = 0,
+  last_step: MonotonicTime,
+}
+
+pub fn Fleet.new(policy: Policy) -> Fleet { Fleet { policy, last_step: Clock.monotonic() } }
+
+fn Fleet.drop_exited(edit self, sightings: Map<ProcessId, Sighting>, edit log: List<Event>) {
+  for edit reader in @readers {
+    if sightings.has(reader.process) { continue }
+    if reader.is_paused() { pacing.release(edit reader, :exited, edit log) }
+    if reader.group is some(group) { log.push(events.about(reader, :left(group, :exited))) }
+  }
+
+  @readers.retain(reader => sightings.has(reader.process))
+}
+
+fn Fleet.add_new(edit self, sightings: Map<ProcessId, Sighting>, now: MonotonicTime) {
+  known = Set.of(@readers.map(reader => reader.process))
+  for process, _ in sightings {
+    if not known.has(process) { @readers.push(Reader.new(process, @policy, now)) }
+  }
+}
+
+fn observe(
+  edit reader: Reader,
+  sighting: Sighting,
+  now: MonotonicTime,
+  policy: Policy,
+  edit log: List<Event>,
+) {
+  // If this program was held up past the end of a pause, and finds the reader running, then the
+  // guard has continued it. The time since then wasn't a delay.
+  if reader.allowance.pause is some(pause) and sighting.condition is not :stopped {
+    latest_end = pause.until + allowances.slack
+    if now > latest_end {
+      pacing.release(edit reader, :time_up, edit log, ran_by: latest_end)
+    }
+  }
+
+  former_group = reader.group
+  ending = reader.observe(sighting, now, policy.stall) else return
+  if former_group is some(group) { log.push(events.about(reader, :left(group, :broke(ending)))) }
+}
+
+// Acts on a look at all the readers. One that isn't in `sightings` has exited.
+pub fn Fleet.step(edit self, sightings: Map<ProcessId, Sighting>, edit log: List<Event>) {
+  // Whoever is paused after a step has a member of its own group behind it.
+  claim if succeeds {
+    every reader in @readers {
+      if reader.is_paused() { pacing.is_ahead(reader, @readers, 0) }
+    }
+  }
+
+  now = Clock.monotonic()
+  @drop_exited(sightings, edit log)
+  @add_new(sightings, now)
+  for edit reader in @readers {
+    sighting = sightings.get(reader.process) else panic("the others were dropped")
+    observe(edit reader, sighting, now, @policy, edit log)
+  }
+
+  groups.regroup(edit @readers, edit @groups_founded, @policy, now - @last_step, edit log)
+  @last_step = now
+  pacing.pace(edit @readers, @policy, edit log)
+}
+
+// The next step is due `interval` after the last, or sooner if a pause has to end.
+pub fn Fleet.next_step(self, interval: Duration) -> MonotonicTime {
+  claim every reader in @readers {
+    if reader.allowance.pause is some(pause) { result <= pause.until }
+  }
+
+  var due = @last_step + interval
+  for reader in @readers {
+    if reader.allowance.pause is some(pause) { due = min(due, pause.until) }
+  }
+
+  due
+}
+
+pub fn Fleet.release_all(edit self, edit log: List<Event>) {
+  claim if succeeds {
+    every reader in @readers { not reader.is_paused() }
+  }
+
+  for edit reader in @readers {
+    if reader.is_paused() { pacing.release(edit reader, :shutting_down, edit log) }
+  }
+}

@@ -1,0 +1,205 @@
+// These tests run the fleet against simulated programs, which really stop when they're signaled.
+// The rules are checked from the programs' side, with none of the fleet's own accounts.
+import sim
+import tasks
+import unix { FakeProcess, Process, ProcessControl }
+import ./brakes { Guard }
+import ./scans { Cursor, FileId }
+
+const tuning = Policy {
+  lead: 1000,
+  reach: 8000,
+  allowance: 4s,
+  max_pause: 300ms,
+  stall: 1s,
+  patience: 2s,
+}
+
+const interval = 50ms
+
+table File | id: FileId {
+  strip    | FileId { device: 1, inode: 7 }
+  other    | FileId { device: 2, inode: 7 }
+}
+
+shared type FakeGuard {}
+
+FakeGuard is Guard {
+  fn cover(self, _process: ProcessId, _until: MonotonicTime) -> Guard.cover { :covered }
+  fn uncover(self, _process: ProcessId) -> Guard.uncover { :uncovered }
+}
+
+with Guard = FakeGuard {}, Process, ProcessControl = FakeProcess { live_pids: [10, 11, 12, 13] }
+
+data Program {
+  speed: Int,  // in bytes a millisecond
+  file: File? = :strip,
+  offset: Int = 0,
+  start_time: Int = 0,
+  stopped_for: Duration? = none,
+  held: Duration = 0s,
+  idle: Duration = 0s,
+  has_broken_scan: Bool = false,  // since the last look
+}
+
+type World { programs: List<Program>, fleet: Fleet, log: List<Event> = [], widest_gap: Int = 0 }
+
+fn world_of(speeds: [Int], policy: Policy = tuning) -> World {
+  sim.set_max_delay(0ms)  // The programs' clocks only move during the sleep between steps.
+  World { programs: speeds.map(speed => Program { speed }), fleet: Fleet.new(policy) }
+}
+
+fn Program.live(edit self, time: Duration) {
+  if edit @stopped_for is some(stopped_for) {
+    stopped_for += time
+    @held += time
+    expect stopped_for <= tuning.max_pause
+  } else {
+    @offset += @speed * time.ms()
+    @idle = if @speed == 0 { @idle + time } else { 0s }
+  }
+}
+
+fn World.sightings(self) -> Map<ProcessId, Sighting> {
+  var sightings = Map<ProcessId, Sighting>()
+  for at, program in @programs {
+    var sighting = Sighting { name: "p{at}", cursors: [] }
+    if program.stopped_for is not none { sighting.condition = :stopped }
+    if program.file is some(file) {
+      sighting.cursors.push(Cursor { descriptor: 3, file: file.id, offset: program.offset })
+    }
+
+    sightings[ProcessId { pid: 10 + at, start_time: program.start_time }] = sighting
+  }
+
+  sightings
+}
+
+fn World.deliver_signals(edit self) {
+  for sent in Process.sent_signals {
+    @programs[sent.pid - 10].stopped_for = if sent.what is :stop { 0s } else { none }
+  }
+
+  Process.sent_signals.clear()
+}
+
+// Each program's group number, or 0 for none.
+fn World.groups(self) -> List<Int> {
+  List.filled_by(@programs.size, at => {
+    @fleet.readers.first_where(reader => reader.process.pid == 10 + at)?.group?.number else 0
+  })
+}
+
+fn World.check_rules(self) {
+  numbers = @groups()
+  for at, program in @programs {
+    var is_rearmost = true
+    for other_at, other in @programs {
+      if numbers[at] == 0 or numbers[other_at] != numbers[at] { continue }
+      expect other.file == program.file
+      if other.offset < program.offset { is_rearmost = false }
+    }
+
+    if is_rearmost { expect program.stopped_for is none }
+    expect program.held <= @fleet.policy.allowance
+    if program.has_broken_scan or program.idle >= tuning.stall { expect numbers[at] == 0 }
+  }
+}
+
+fn World.step(edit self) {
+  @fleet.step(@sightings(), edit @log)
+  @deliver_signals()
+  @check_rules()
+  for edit program in @programs { program.has_broken_scan = false }
+  @widest_gap = max(@widest_gap, (@programs[1].offset - @programs[0].offset).abs())
+}
+
+fn World.run(edit self, time: Duration) {
+  end = Clock.monotonic() + time
+  while Clock.monotonic() < end {
+    wait = @fleet.next_step(interval) - Clock.monotonic()
+    _ = tasks.sleep(wait)
+    for edit program in @programs { program.live(wait) }
+    @step()
+  }
+}
+
+test "readers that would drift apart are kept together, at no cost to the slowest" {
+  var paced = world_of([4, 5, 6])
+  paced.run(10s)
+  expect paced.groups() == [1, 1, 1] and paced.widest_gap <= 1000 + 50
+  expect paced.programs[0].held == 0s
+
+  var free = world_of([4, 5, 6], Policy { ..tuning, allowance: 0s })
+  free.run(10s)
+  expect free.widest_gap == 10_000
+}
+
+test "a leader gets away once its allowance is used up, and reopening doesn't renew it" {
+  var world = world_of([4, 7])
+  world.run(20s)
+  held = world.programs[1].held
+  expect held >= 3950ms and world.groups() == [1, 2]
+
+  world.programs[1].file = none
+  world.run(1s)
+  world.programs[1].file = :strip
+  world.programs[1].offset = world.programs[0].offset
+  world.run(2s)
+  expect world.groups() == [1, 1] and world.programs[1].held == held
+}
+
+test "a group splits in two when half of it slows down, and each half is paced" {
+  var world = world_of([8, 8, 8, 8], Policy { ..tuning, allowance: 1h })
+  world.run(1s)
+  for at, speed in [2, 3] { world.programs[at].speed = speed }
+  world.run(30s)
+  expect world.groups() == [2, 2, 1, 1] and world.widest_gap <= 2000
+  expect world.programs[2].held < 3s
+}
+
+test "a pause that the guard ended isn't charged for the time that this program was frozen" {
+  var world = world_of([4, 7])
+  while world.programs[1].stopped_for is none { world.run(interval) }
+  world.programs[1].stopped_for = none
+  _ = tasks.sleep(1m)
+  for edit program in world.programs { program.live(1m) }
+  world.step()
+  expect world.fleet.readers[1].allowance.spent == tuning.max_pause
+}
+
+type Who = Int where 0 <= it < 4
+type Speed = Int where 0 <= it <= 9
+type Mishap = set_speed(Speed) | seek_back | skip_ahead | open(File?) | restart
+type Mishaps = List<(Who, Mishap)> where it.size <= 24
+
+test "the rules hold whatever the programs do" (mishaps: Mishaps) {
+  var world = world_of([4, 5, 6, 7])
+  world.run(1s)
+  for (who, mishap) in mishaps {
+    edit program = world.programs[who]
+    match mishap {
+      :set_speed(speed) => program.speed = speed
+      :skip_ahead => {
+        program.offset += 3000
+        program.idle = 0s
+      }
+      :seek_back => if program.offset > 0 {
+        program.offset -= 1
+        program.has_broken_scan = true
+      }
+      :open(file) => if file != program.file {
+        program.file = file
+        program.has_broken_scan = true
+      }
+      :restart => program = Program { speed: program.speed, start_time: program.start_time + 1 }
+    }
+
+    world.step()
+    world.run(700ms)
+  }
+
+  world.fleet.release_all(edit world.log)
+  world.deliver_signals()
+  expect world.programs.all(program => program.stopped_for is none)
+}
