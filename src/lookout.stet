@@ -1,0 +1,100 @@
+// Finds the processes that have a watched file open, and looks at each of them.
+import io
+import unix { Process }
+import ./procfs { Status }
+import ./readers { Condition, Pid, ProcessId, Sighting }
+import ./scans { Cursor, FileId }
+
+// Searching a whole machine takes a while, so it's done a slice at a time between looks.
+const search_slice = 2ms
+const search_every = 250ms
+
+pub type Lookout {
+  files: List<FileId>,
+  only: List<Pid>,  // if it's empty, any process may be a reader
+  known: Map<ProcessId, Sighting> = Map(),
+  unsearched: List<Pid> = [],
+  next_search: MonotonicTime = MonotonicTime.distant_past(),
+}
+
+pub fn Lookout.new(files: [FileId], only: [Pid]) -> Lookout { Lookout { files, only } }
+
+// A process may belong to another user, or exit halfway through a read, or have a file on a broken
+// disk. Then it just can't be seen. The failures that are left are this program's own.
+fn is_own_trouble(failure: io.Error) -> Bool { failure.reason is :canceled | :too_many }
+
+fn unless_hidden<T>(read_it: fn() -> T? fails io.Error) -> T? {
+  read_it() catch e {
+    if is_own_trouble(e) { fail e }
+    none
+  }
+}
+
+fn cursors_among(pid: Pid, descriptors: [Int], files: [FileId]) -> List<Cursor> {
+  descriptors.filter_map(descriptor => unless_hidden(() => procfs.cursor(pid, descriptor, files)))
+}
+
+fn all_cursors(pid: Pid, files: [FileId]) -> List<Cursor> {
+  descriptors = unless_hidden(() => some(procfs.descriptors(pid))) else return []
+  cursors_among(pid, descriptors, files)
+}
+
+fn Lookout.search_process(edit self, pid: Pid) {
+  cursors = all_cursors(pid, @files)
+  if cursors.is_empty() { return }
+  status = unless_hidden(() => procfs.status(pid)) else return
+  @known[ProcessId { pid, start_time: status.start_time }] = Sighting { name: status.name, cursors }
+}
+
+// Goes on with the search for new readers, and for files that known ones have opened.
+pub fn Lookout.search(edit self) {
+  start = Clock.monotonic()
+  if @unsearched.is_empty() and start >= @next_search {
+    @unsearched = if @only.is_empty() { procfs.pids() } else { @only }
+    @next_search = start + search_every
+  }
+
+  while Clock.monotonic() - start < search_slice and @unsearched.pop() is some(pid) {
+    if pid != Process.pid() { @search_process(pid) }
+  }
+}
+
+// A shell waits for the processes that it put in the terminal's foreground group, and takes the
+// terminal back if they stop. It doesn't notice when their children do.
+fn condition_of(status: Status) -> Condition {
+  if status.is_stopped() { return :stopped }
+  if status.process_group != status.foreground_group { return :running }
+
+  parent = unless_hidden(() => procfs.status(status.parent))
+  if parent?.process_group == status.process_group { :running } else { :foreground }
+}
+
+// None if the process has exited.
+fn look_again(process: ProcessId, last: Sighting, files: [FileId]) -> Sighting? {
+  var cursors = cursors_among(process.pid, last.cursors.map(cursor => cursor.descriptor), files)
+  if cursors.size < last.cursors.size { cursors = all_cursors(process.pid, files) }
+
+  // This is read last, so that it shows the offsets to have been this process's, and not those of
+  // a new one with its pid.
+  status = try procfs.status(process.pid)
+  if status.start_time != process.start_time or status.has_exited() { return none }
+
+  Sighting { name: status.name, condition: condition_of(status), cursors }
+}
+
+// Looks at each process that has been found, and hasn't exited.
+pub fn Lookout.look(edit self) -> Map<ProcessId, Sighting> {
+  var sightings = Map<ProcessId, Sighting>()
+  for process, last in @known {
+    // A process that's only hidden is kept, or it would come back with a new allowance.
+    sighting = look_again(process, last, @files) catch e {
+      if is_own_trouble(e) { fail e }
+      Sighting { name: last.name, cursors: [] }
+    }
+
+    sightings[process] = sighting else continue
+  }
+
+  @known = sightings
+  sightings
+}

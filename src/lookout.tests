@@ -1,0 +1,104 @@
+import file_details
+import system { FakeDisk }
+import tasks
+import unix { FakeProcess, FileControl, FileInfo, ProcessControl }
+
+with Fs, Disk, FileInfo, FileControl = FakeDisk.new(), Process, ProcessControl = FakeProcess.new()
+
+fn put(path: Str, text: Str) { Fs.files[path] = copy text.bytes }
+
+fn run(pid: Int, state: Str = "R", parent: Int = 1, foreground: Int = -1, start_time: Int = 5) {
+  counters = "0 ".repeat(13)
+  put(
+    "/proc/{pid}/stat",
+    "{pid} (p{pid}) {state} {parent} 70 70 0 {foreground} {counters}{start_time} 0\n",
+  )
+}
+
+// Has a process open a file. Like Linux before 5.14, this gives no inode in fdinfo.
+fn open(pid: Int, descriptor: Int, file: Path, offset: Int = 0, flags: Str = "0100000") {
+  put("/proc/{pid}/fdinfo/{descriptor}", "pos:\t{offset}\nflags:\t{flags}\n")
+  io.make_folders("/proc/{pid}/fd")
+  file_details.make_symlink(file, at: "/proc/{pid}/fd/{descriptor}")
+}
+
+// Watches /strip, which has a second name and a copy.
+fn watch(only: [Pid] = []) -> Lookout {
+  for name in ["/strip", "/copy"] { put(name, "pixels") }
+  file_details.make_hard_link("/strip", at: "/alias")
+  strip = file_details.metadata("/strip", follow: true) else panic("it was just made")
+  Lookout.new([FileId { device: strip.device, inode: strip.inode }], only)
+}
+
+fn Lookout.finish_search(edit self) {
+  _ = tasks.sleep(search_every)
+  @search()
+  while not @unsearched.is_empty() { @search() }
+}
+
+fn Lookout.offsets(edit self) -> List<(Int, List<Int>)> {
+  @look()
+    .map((process, seen) => (Int(process.pid), seen.cursors.map(at => Int(at.offset))))
+    .sorted()
+}
+
+test "readers of the file are found under any name, but not of a copy, and not writers" {
+  var lookout = watch()
+  for pid in [10, 11, 12, 13, Process.pid()] { run(pid) }
+  open(10, 3, "/strip", offset: 100)
+  open(11, 0, "/alias", offset: 200)
+  open(12, 3, "/copy")
+  open(13, 3, "/strip", flags: "0100002")
+  open(Process.pid(), 3, "/strip")
+  lookout.finish_search()
+  expect lookout.offsets() == [(10, [100]), (11, [200])]
+}
+
+test "only the listed processes are looked at, and a hidden one is passed over" {
+  var lookout = watch(only: [10, 11, 99])
+  for pid in [10, 11, 12] {
+    run(pid)
+    open(pid, 3, "/strip")
+  }
+
+  Fs.denied.push("/proc/11/fdinfo")
+  lookout.finish_search()
+  expect lookout.offsets() == [(10, [0])]
+}
+
+test "a process is followed through closing, reopening and hiding, until it exits" {
+  var lookout = watch()
+  run(10)
+  open(10, 3, "/strip", offset: 100)
+  lookout.finish_search()
+
+  io.remove("/proc/10/fdinfo/3")
+  open(10, 4, "/strip", offset: 7)
+  expect lookout.offsets() == [(10, [7])]
+
+  Fs.denied.push("/proc/10/stat")
+  expect lookout.offsets() == [(10, [])]
+  Fs.denied.clear()
+
+  match each(0..3) {
+    0 => io.remove("/proc/10/stat")
+    1 => run(10, state: "Z")
+    else => run(10, start_time: 6)
+  }
+
+  expect lookout.offsets() == []
+}
+
+test "a shell's foreground job is told from a script's child and a stopped process" {
+  var lookout = watch()
+  run(10, foreground: 70)
+  run(11, parent: 10, foreground: 70)
+  run(12, foreground: 99)
+  run(13, state: "T")
+  for pid in 10..=13 { open(pid, 3, "/strip") }
+  lookout.finish_search()
+  expect lookout.look()
+      .map((process, seen) => (process.pid, seen.condition))
+      .sorted_by(row => row.0)
+    == [(10, :foreground), (11, :running), (12, :running), (13, :stopped)]
+}

@@ -1,0 +1,115 @@
+// Reads what Linux says about a process in /proc.
+import file_details
+import io
+import system
+import ./readers { Pid }
+import ./scans { Cursor, FileId, Offset }
+
+// The fields of /proc/PID/stat that matter here.
+pub data Status {
+  name: Text,
+  state: u8,
+  parent: Int,
+  process_group: Int,
+  foreground_group: Int,  // of its terminal, or -1 if it has none
+  start_time: Int,
+}
+
+pub fn Status.has_exited(self) -> Bool { @state is 'Z' | 'X' }
+pub fn Status.is_stopped(self) -> Bool { @state is 'T' | 't' }
+
+// A process chooses its own name, which may hold spaces, parentheses and bytes that aren't text.
+fn parse_status(line: [u8]) -> Status? {
+  (head, some(tail)) = line.cut_last(')') else return none
+  (_, some(name)) = head.cut('(') else return none
+  fields = tail.words().list()
+  if fields.size < 20 { return none }
+
+  Status {
+    name: name.utf8_lossy(),
+    state: try fields[0].first(),
+    parent: try fields[1].to_int(),
+    process_group: try fields[2].to_int(),
+    foreground_group: try fields[5].to_int(),
+    start_time: try fields[19].to_int(),
+  }
+}
+
+// The value on a line such as "pos:  4096".
+fn field(lines: [u8], name: Str) -> [u8]? {
+  for line in lines.split('\n') {
+    (key, value) = line.cut(':')
+    if key == name.bytes { return (try value).trim() }
+  }
+
+  none
+}
+
+// What /proc/PID/fdinfo/N says of a descriptor. Linux only gives the inode from 5.14.
+data ReadOnlyDescriptor { offset: Offset, inode: u64? }
+
+// One that's open for writing is left out, since it may be the writer that moves its offset.
+fn parse_read_only(lines: [u8]) -> ReadOnlyDescriptor? {
+  flags = try (try field(lines, "flags")).parse_digits(8)
+  if (flags & 0o3) != 0 { return none }
+
+  offset = try Offset.of(try (try field(lines, "pos")).to_int())
+  ReadOnlyDescriptor { offset, inode: field(lines, "ino")?.to_u64() }
+}
+
+fn numbers_in(folder: Path) -> List<Int> { io.list_names(folder).filter_map(name => name.to_int()) }
+
+pub fn pids() -> List<Pid> { numbers_in("/proc").filter_map(number => Pid.of(number)) }
+
+pub fn descriptors(pid: Pid) -> List<Int> { numbers_in("/proc/{pid}/fdinfo") }
+
+// None if there's no such process.
+pub fn status(pid: Int) -> Status? {
+  path: Path = "/proc/{pid}/stat"
+  line = io.read(path) catch io.Error { reason: :missing, .. } { return none }
+  parse_status(line) else fail io.error(path, :invalid)
+}
+
+// Where a descriptor stands, if it's open for reading one of `files`.
+pub fn cursor(pid: Pid, descriptor: Int, files: [FileId]) -> Cursor? {
+  // The file is the one that the kernel has behind the descriptor, whatever it's called.
+  claim if succeeds and result is some(found) { files.has(found.file) }
+
+  lines = io.read("/proc/{pid}/fdinfo/{descriptor}") catch io.Error { reason: :missing, .. } {
+    return none
+  }
+
+  opened = try parse_read_only(lines)
+
+  // Ruling out other inodes first keeps this from touching unrelated files, whose disk may hang.
+  if opened.inode is some(inode) and not files.any(file => u64.wrap(file.inode) == inode) {
+    return none
+  }
+
+  link = system.any_path("/proc/{pid}/fd/{descriptor}")
+  target = try file_details.metadata(link, follow: true)
+  file = FileId { device: target.device, inode: target.inode }
+  if files.has(file) { Cursor { descriptor, file, offset: opened.offset } } else { none }
+}
+
+test "a name can't disguise the fields after it" {
+  line = "77 (a) Z 1 (b) T 70 75 70 34816 75 4194304 147 0 1 0 0 0 0 0 20 0 1 0 36111 2990080 420\n"
+  expect parse_status(line) == Status {
+    name: "a) Z 1 (b",
+    state: 'T',
+    parent: 70,
+    process_group: 75,
+    foreground_group: 75,
+    start_time: 36111,
+  }
+
+  expect parse_status(each("", "77 (a) R 1 2")) is none
+}
+
+test parse_read_only {
+  "pos:\t4096\nflags:\t0100000\nmnt_id:\t28\nino:\t3\n" => ReadOnlyDescriptor { offset: 4096, inode: 3 }
+  "pos:\t4096\nflags:\t02100000\nmnt_id:\t28\n"         => ReadOnlyDescriptor { offset: 4096, inode: none }
+  "pos:\t4096\nflags:\t0100001\n"                       => none
+  "pos:\t4096\nflags:\t0100002\n"                       => none
+  "pos:\t-10485760\nflags:\t0100000\n"                  => none
+}
