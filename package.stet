@@ -5,3 +5,5 @@ limits src/main.stet
   // It follows the links in /proc/PID/fd, to see which file each one leads to.
   may read anything
   only src/procfs may use system.any_path
+  may run /proc/self/exe --guard *
+  only src/brakes, src/guard may use ProcessControl
