@@ -33,6 +33,7 @@ pub type Reader {
   pub allowance: Allowance,
   pub refuses_signals: Bool = false,
   pub readonly slow_for: Duration = 0s,
+  has_scanned: Bool = false,
   last_look: MonotonicTime,
   held_at_last_look: Duration = 0s,
 }
@@ -58,6 +59,9 @@ pub fn Reader.file(self) -> FileId? { @tracker.scan?.cursor.file }
 pub fn Reader.offset(self) -> Offset? { @tracker.scan?.cursor.offset }
 pub fn Reader.speed(self) -> F64? { (try @tracker.scan).speed() }
 pub fn Reader.is_paused(self) -> Bool { @allowance.pause is not none }
+
+// Whether it has been seen reading, and still has a watched file open.
+pub fn Reader.is_partway(self) -> Bool { @has_scanned and @tracker.has_file_open() }
 
 // How long it has been free to run since the last look.
 fn Reader.running_time(self, now: MonotonicTime) -> Duration {
@@ -87,8 +91,9 @@ pub fn Reader.observe(
   @last_look = now
   @held_at_last_look = @allowance.held(now)
 
-  ending = try @tracker.follow(sighting.cursors, ran, stall)
-  @group = none
+  ending = @tracker.follow(sighting.cursors, ran, stall)
+  if ending is not none { @group = none }
+  if @tracker.scan is not none { @has_scanned = true }
   ending
 }
 

@@ -1,0 +1,75 @@
+// The loop that looks at the readers, paces them and reports, until it's told to stop.
+import io
+import tasks
+import ./events { Event }
+import ./fleet { Fleet }
+import ./lookout { Lookout }
+import ./policy { Policy }
+import ./readers { Pid }
+import ./report { FileNames }
+
+pub data Plan {
+  files: FileNames,
+  only: List<Pid>,
+  policy: Policy,
+  interval: Duration,
+  until_done: Bool,
+}
+
+type Session {
+  plan: Plan,
+  lookout: Lookout,
+  fleet: Fleet,
+  started: MonotonicTime,
+  log: List<Event> = [],  // not printed yet
+}
+
+fn Session.print_log(edit self) {
+  lines = replace(edit @log, []).map(event => report.event_line(event, @plan.files))
+  if not lines.is_empty() {
+    io.write_stdout(report.stamped(lines, Clock.monotonic() - @started))
+  }
+}
+
+// A process that only holds a file open, as a shell may, isn't waited for.
+fn Session.is_done(self) -> Bool {
+  @fleet.groups_founded > 0 and not @fleet.readers.any(reader => reader.is_partway())
+}
+
+fn Session.keep_pacing(edit self) {
+  loop {
+    @fleet.step(@lookout.look(), edit @log)
+    @print_log()
+    if @plan.until_done and @is_done() { return }
+
+    @lookout.search()
+    wait = @fleet.next_step(@plan.interval) - Clock.monotonic()
+    if tasks.sleep(wait) is not :woke { return }
+  }
+}
+
+// Paces readers until they're done or this task is canceled.
+pub fn run(plan: Plan) {
+  // However pacing ends, the readers are released.
+  claim Fleet.release_all called
+
+  var session = Session {
+    plan,
+    lookout: Lookout.new(plan.files.keys(), plan.only),
+    fleet: Fleet.new(plan.policy),
+    started: Clock.monotonic(),
+  }
+
+  session.keep_pacing() catch e {
+    // A cancel makes whichever call it interrupts fail, and that's just a way of stopping.
+    if not tasks.is_canceled() {
+      session.fleet.release_all(edit session.log)
+      fail e
+    }
+  }
+
+  as_cleanup(() => {
+    session.fleet.release_all(edit session.log)
+    session.print_log()
+  })
+}

@@ -1,0 +1,30 @@
+"""A stand-in for a detector: reads a file a tile at a time, and sleeps in place of computing.
+
+usage: detector.py NAME FILE TILE_KIB SLEEP_MS
+
+It obeys these lines on its standard input: `seek OFFSET`, `open FILE` and `sleep MS`.
+"""
+import os
+import select
+import sys
+
+name, path, tile_kib, sleep_ms = sys.argv[1:]
+tile, sleep = int(tile_kib) << 10, float(sleep_ms) / 1000
+with open("/proc/self/comm", "w") as comm:
+    comm.write(name)
+
+file = os.open(path, os.O_RDONLY)
+while os.read(file, tile):
+    if not select.select([0], [], [], sleep)[0]:
+        continue
+    line = os.read(0, 4096).decode()
+    if not line:
+        break  # The test has ended.
+    command, value = line.split()
+    if command == "seek":
+        os.lseek(file, int(value), os.SEEK_SET)
+    elif command == "open":
+        os.close(file)
+        file = os.open(value, os.O_RDONLY)
+    else:
+        sleep = float(value) / 1000

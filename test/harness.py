@@ -1,0 +1,110 @@
+"""Runs the built program beside real readers, and sees their pauses as their parent does."""
+import contextlib
+import os
+import re
+import signal
+import subprocess
+import sys
+import threading
+import time
+
+DETECTOR = os.path.join(os.path.dirname(os.path.abspath(__file__)), "detector.py")
+_started = []
+
+
+def sparse_file(path, size=1 << 32):
+    with open(path, "wb") as file:
+        file.truncate(size)
+
+
+def wait_until(condition, what, seconds=20):
+    deadline = time.monotonic() + seconds
+    while not condition():
+        assert time.monotonic() < deadline, f"gave up waiting for {what}"
+        time.sleep(0.002)
+
+
+def name_of(pid):
+    with open(f"/proc/{pid}/comm") as comm:
+        return comm.read().strip()
+
+
+def is_stopped(pid):
+    with open(f"/proc/{pid}/stat") as stat:
+        return stat.read().rpartition(") ")[2].startswith("T")
+
+
+class Detector:
+    def __init__(self, name, path, tile_kib, sleep_ms=20):
+        command = [sys.executable, DETECTOR, name, path, str(tile_kib), str(sleep_ms)]
+        self.process = subprocess.Popen(command, stdin=subprocess.PIPE, bufsize=0)
+        self.pid = self.process.pid
+        self.label = f"{name}[{self.pid}]"
+        self.stops, self.held = 0, 0.0
+        _started.append(self.process)
+        threading.Thread(target=self._note_pauses, daemon=True).start()
+        wait_until(lambda: name_of(self.pid) == name, f"{name} to start")
+
+    def _note_pauses(self):
+        stopped_at = None
+        with contextlib.suppress(ChildProcessError):
+            while True:
+                change = os.waitid(os.P_PID, self.pid, os.WSTOPPED | os.WCONTINUED)
+                if change.si_code == os.CLD_STOPPED:
+                    self.stops += 1
+                    stopped_at = time.monotonic()
+                elif stopped_at is not None:
+                    self.held += time.monotonic() - stopped_at
+                    stopped_at = None
+
+    def tell(self, line):
+        self.process.stdin.write(f"{line}\n".encode())
+
+    def offset(self):
+        with open(f"/proc/{self.pid}/fdinfo/3") as info:
+            return int(info.readline().split()[1])
+
+
+class Convoy:
+    def __init__(self, arguments):
+        with open("report", "wb") as report:
+            self.process = subprocess.Popen([os.environ["PROGRAM"], *arguments.split()], stdout=report)
+        _started.append(self.process)
+
+    def report(self):
+        with open("report") as report:
+            return report.read()
+
+    def wait_for(self, text):
+        wait_until(lambda: text in self.report(), repr(text))
+
+    def group_of(self, detector):
+        """The group that the report last put the detector in, or None."""
+        moves = re.findall(re.escape(detector.label) + r" (joins|leaves) group (\d+)", self.report())
+        return moves[-1][1] if moves and moves[-1][0] == "joins" else None
+
+    def wait_for_group(self, *detectors):
+        def are_together():
+            groups = {self.group_of(detector) for detector in detectors}
+            return len(groups) == 1 and None not in groups
+
+        wait_until(are_together, "a group of " + ", ".join(each.label for each in detectors))
+
+    def stop(self):
+        self.process.send_signal(signal.SIGTERM)
+        assert self.process.wait(10) == 0
+
+
+def scenario(function):
+    """Runs the function at once, and then ends every process that it started."""
+    try:
+        function()
+    except BaseException:
+        with contextlib.suppress(FileNotFoundError), open("report") as report:
+            print(report.read())
+        raise
+    finally:
+        while _started:
+            process = _started.pop()
+            process.kill()
+            process.wait()
