@@ -1,6 +1,7 @@
 // Finds the processes that have a watched file open, and looks at each of them.
 import io
 import unix { Process }
+import ./meters { Counters }
 import ./procfs { Status }
 import ./readers { Condition, Pid, ProcessId, Sighting }
 import ./scans { Cursor, FileId }
@@ -69,17 +70,34 @@ fn condition_of(status: Status) -> Condition {
   if parent?.process_group == status.process_group { :running } else { :foreground }
 }
 
+// None if the kernel doesn't count reads, or won't say.
+fn counters_of(pid: Pid) -> Counters? {
+  var counters: Counters = Map()
+  for thread in try unless_hidden(() => some(procfs.threads(pid))) {
+    counters[thread] = unless_hidden(() => procfs.reads(pid, thread)) else continue
+  }
+
+  if counters.is_empty() { none } else { counters }
+}
+
 // None if the process has exited.
 fn look_again(process: ProcessId, last: Sighting, files: [FileId]) -> Sighting? {
   var cursors = cursors_among(process.pid, last.cursors.map(cursor => cursor.descriptor), files)
   if cursors.size < last.cursors.size { cursors = all_cursors(process.pid, files) }
+
+  // The counters cover every file, so they're only followed while a watched one is open.
+  counters = if cursors.is_empty() and last.cursors.is_empty() {
+    none
+  } else {
+    counters_of(process.pid)
+  }
 
   // This is read last, so that it shows the offsets to have been this process's, and not those of
   // a new one with its pid.
   status = try procfs.status(process.pid)
   if status.start_time != process.start_time or status.has_exited() { return none }
 
-  Sighting { name: status.name, condition: condition_of(status), cursors }
+  Sighting { name: status.name, condition: condition_of(status), cursors, counters }
 }
 
 // Looks at each process that has been found, and hasn't exited.

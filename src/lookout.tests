@@ -102,3 +102,21 @@ test "a shell's foreground job is told from a script's child and a stopped proce
       .sorted_by(row => row.0)
     == [(10, :foreground), (11, :running), (12, :running), (13, :stopped)]
 }
+
+test "each thread's reads are measured, if the kernel counts them" {
+  var lookout = watch()
+  for pid in [10, 20] {
+    run(pid)
+    open(pid, 3, "/strip")
+  }
+
+  for thread in [10, 11] {
+    put("/proc/10/task/{thread}/io", "rchar: {thread}\nread_bytes: 4\n")
+  }
+
+  lookout.finish_search()
+  sightings = lookout.look()
+  counters = sightings.get(ProcessId { pid: 10, start_time: 5 })?.counters else panic("it has some")
+  expect counters.map((thread, reads) => (thread, reads.requested)) == [(10, 10), (11, 11)]
+  expect sightings.get(ProcessId { pid: 20, start_time: 5 }) is some(seen) and seen.counters is none
+}

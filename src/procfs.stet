@@ -2,6 +2,7 @@
 import file_details
 import io
 import system
+import ./meters { Reads }
 import ./readers { Pid }
 import ./scans { Cursor, FileId, Offset }
 
@@ -57,11 +58,24 @@ fn parse_read_only(lines: [u8]) -> ReadOnlyDescriptor? {
   ReadOnlyDescriptor { offset, inode: field(lines, "ino")?.to_u64() }
 }
 
+fn parse_reads(lines: [u8]) -> Reads? {
+  Reads {
+    requested: try (try field(lines, "rchar")).to_int(),
+    from_storage: try (try field(lines, "read_bytes")).to_int(),
+  }
+}
+
 fn numbers_in(folder: Path) -> List<Int> { io.list_names(folder).filter_map(name => name.to_int()) }
 
 pub fn pids() -> List<Pid> { numbers_in("/proc").filter_map(number => Pid.of(number)) }
 
 pub fn descriptors(pid: Pid) -> List<Int> { numbers_in("/proc/{pid}/fdinfo") }
+
+pub fn threads(pid: Pid) -> List<Int> { numbers_in("/proc/{pid}/task") }
+
+pub fn reads(pid: Pid, thread: Int) -> Reads? {
+  parse_reads(io.read("/proc/{pid}/task/{thread}/io"))
+}
 
 // None if there's no such process.
 pub fn status(pid: Int) -> Status? {
@@ -113,3 +127,6 @@ test parse_read_only {
   "pos:\t4096\nflags:\t0100002\n"                       => none
   "pos:\t-10485760\nflags:\t0100000\n"                  => none
 }
+
+expect parse_reads("rchar: 6976\nwchar: 1\nread_bytes: 45056\nwrite_bytes: 2\n")
+  == Reads { requested: 6976, from_storage: 45056 }

@@ -1,5 +1,6 @@
 // What's known about one process that has, or has had, a watched file open.
 import ./allowances { Allowance }
+import ./meters { Counters, Meter }
 import ./policy { Policy }
 import ./scans { Break, Cursor, FileId, Offset, Tracker }
 
@@ -22,6 +23,7 @@ pub data Sighting {
   name: Text,
   condition: Condition = :running,
   cursors: List<Cursor>,  // those on watched files
+  counters: Counters? = none,
 }
 
 pub type Reader {
@@ -31,6 +33,7 @@ pub type Reader {
   pub readonly tracker: Tracker,
   pub readonly group: GroupId? = none,
   pub allowance: Allowance,
+  pub readonly meter: Meter,
   pub refuses_signals: Bool = false,
   pub readonly slow_for: Duration = 0s,
   has_scanned: Bool = false,
@@ -51,6 +54,7 @@ pub fn Reader.new(process: ProcessId, policy: Policy, now: MonotonicTime) -> Rea
     name: "",
     tracker: Tracker.new(),
     allowance: Allowance.new(policy.allowance, policy.max_pause),
+    meter: Meter.new(),
     last_look: now,
   }
 }
@@ -88,6 +92,7 @@ pub fn Reader.observe(
   ran = @running_time(now)
   @name = sighting.name
   @condition = sighting.condition
+  @meter.record(sighting.counters)
   @last_look = now
   @held_at_last_look = @allowance.held(now)
 
