@@ -14,6 +14,7 @@ pub type Allowance {
   pub readonly total: Duration,
   pub readonly max_pause: Duration,
   pub readonly spent: Duration = 0s,  // in pauses that have ended
+  pub readonly pauses: Int = 0,       // how many those were
   pub readonly pause: Pause? = none,
   rests_until: MonotonicTime = MonotonicTime.distant_past(),
 }
@@ -69,6 +70,7 @@ pub fn Allowance.end(edit self, ended: MonotonicTime) -> Duration {
   pause = @pause.take() else panic("a pause is under way")
   held = ended - pause.since
   @spent += held
+  @pauses += 1
   @rests_until = ended + rest
   held
 }

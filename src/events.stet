@@ -1,6 +1,7 @@
 // The things that happen to readers, as they're reported.
 import ./readers { GroupId, Pid, Reader }
 import ./scans { Break }
+import ./tallies { Tally }
 
 pub type Departure = broke(Break) | too_slow | out_of_reach | exited
 
@@ -14,9 +15,14 @@ pub type Change =
   | resumed(held: Duration, Release)
   | used_up_allowance
   | refused_signal
+  | summed_up(Tally, has_scanned: Bool)
 
 pub data Event { name: Text, pid: Pid, change: Change }
 
 pub fn about(reader: Reader, take change: Change) -> Event {
   Event { name: reader.name, pid: reader.process.pid, change }
+}
+
+pub fn summing_up(reader: Reader) -> Event {
+  about(reader, :summed_up(tallies.of(reader), reader.has_scanned))
 }

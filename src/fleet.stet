@@ -5,6 +5,7 @@ import ./groups
 import ./pacing
 import ./policy { Policy }
 import ./readers { ProcessId, Reader, Sighting }
+import ./tallies { Tally }
 
 // A reader is kept until it exits, even after it closes the file, so that it can't get a new
 // allowance by opening the file again.
@@ -12,6 +13,7 @@ pub type Fleet {
   pub readonly policy: Policy,
   pub readonly readers: List<Reader> = [],
   pub readonly groups_founded: Int = 0,
+  exited: Tally = Tally {},
   last_step: MonotonicTime,
 }
 
@@ -22,6 +24,8 @@ fn Fleet.drop_exited(edit self, sightings: Map<ProcessId, Sighting>, edit log: L
     if sightings.has(reader.process) { continue }
     if reader.is_paused() { pacing.release(edit reader, :exited, edit log) }
     if reader.group is some(group) { log.push(events.about(reader, :left(group, :exited))) }
+    log.push(events.summing_up(reader))
+    @exited = @exited.plus(tallies.of(reader))
   }
 
   @readers.retain(reader => sightings.has(reader.process))
@@ -99,4 +103,11 @@ pub fn Fleet.release_all(edit self, edit log: List<Event>) {
   for edit reader in @readers {
     if reader.is_paused() { pacing.release(edit reader, :shutting_down, edit log) }
   }
+}
+
+// Covers every reader so far, including those that have exited.
+pub fn Fleet.tally(self) -> Tally {
+  var tally = @exited
+  for reader in @readers { tally = tally.plus(tallies.of(reader)) }
+  tally
 }

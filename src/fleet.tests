@@ -168,6 +168,20 @@ test "a pause that the guard ended isn't charged for the time that this program 
   expect world.fleet.readers[1].allowance.spent == tuning.max_pause
 }
 
+test "the totals are what the programs went through, even after one exits" {
+  var world = world_of([4, 5, 6])
+  world.run(5s)
+  world.fleet.release_all(edit world.log)
+  world.deliver_signals()
+  held = world.programs[1].held + world.programs[2].held
+  _ = world.programs.pop()
+  world.fleet.step(world.sightings(), edit world.log)
+
+  pauses = world.log.count(event => event.change is :resumed(_, _))
+  expect pauses > 0 and world.fleet.tally() == Tally { readers: 3, pauses, held }
+  expect world.log.any(event => event.pid == 12 and event.change is :summed_up(_, true))
+}
+
 type Who = Int where 0 <= it < 4
 type Speed = Int where 0 <= it <= 9
 type Mishap = set_speed(Speed) | seek_back | skip_ahead | open(File?) | restart

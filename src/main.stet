@@ -33,6 +33,7 @@ data Options {
   slow: Percent = defaults.slow_percent,
   patience: Allowed = defaults.patience,  // split off a reader that's slow for this long
   interval: Period = 25ms,                // look at the readers this often
+  status: Period = 10s,                   // list the groups and the totals this often
   until_done: Bool,                       // exit when the readers have finished
 }
 
@@ -126,6 +127,7 @@ fn main() -> u8 {
     only: options.pid,
     policy: options.policy(),
     interval: options.interval,
+    status_every: options.status,
     until_done: options.until_done,
   }
 

@@ -36,7 +36,7 @@ pub type Reader {
   pub readonly meter: Meter,
   pub refuses_signals: Bool = false,
   pub readonly slow_for: Duration = 0s,
-  has_scanned: Bool = false,
+  pub readonly has_scanned: Bool = false,
   last_look: MonotonicTime,
   held_at_last_look: Duration = 0s,
 }

@@ -1,13 +1,14 @@
 // Words what happened, a line at a time.
 import printf
 import ./events { Departure, Event, Release }
-import ./readers { GroupId }
+import ./readers { GroupId, Reader }
 import ./scans { FileId }
+import ./tallies { Tally }
 
 // What the operator called each watched file.
 pub type FileNames = Map<FileId, Text>
 
-pub fn size(bytes: Int) -> Text { printf.format_size(bytes, :binary) }
+fn size(bytes: Int) -> Text { printf.format_size(bytes, :binary) }
 
 fn seconds(time: Duration) -> Text { "{time.float_seconds().to_fixed(3)}s" }
 
@@ -37,6 +38,36 @@ table release_text(release: Release) -> Str {
   :shutting_down => "convoy is stopping"
 }
 
+fn tally_text(tally: Tally) -> Text {
+  pauses = "{tally.pauses.with_noun("pause", "pauses")} ({seconds(tally.held)})"
+  reads = tally.reads else return "{pauses}, reads not measured"
+  "{pauses}, {size(reads.requested)} read, {size(reads.from_storage)} from storage"
+}
+
+pub fn totals_line(heading: Str, tally: Tally) -> Text {
+  "{heading}: {tally.readers.with_noun("reader", "readers")}, {tally_text(tally)}"
+}
+
+data Member { group: GroupId, offset: Int, text: Text }
+
+fn as_member(reader: Reader) -> Member? {
+  group = try reader.group
+  offset = reader.offset() else panic("a member is scanning")
+  speed = reader.speed() else panic("a member's speed is known")
+  per_second = size(speed.to_int_clamped(0, Int.max_value()))
+  state = if reader.is_paused() { ", paused" } else { "" }
+  text = "{label(reader.name, reader.process.pid)} at {size(offset)} ({per_second}/s{state})"
+  Member { group, offset, text }
+}
+
+// A line for each group, which lists its members from the rear to the front.
+pub fn group_lines(readers: [Reader], names: FileNames) -> List<Text> {
+  members = readers.filter_map(as_member).sorted_by(member => (member.group.number, member.offset))
+  members.group_by(member => member.group).map((group, together) => {
+    "{group_title(group, names)}: {together.map(member => member.text).join(", ")}"
+  })
+}
+
 pub fn event_line(event: Event, names: FileNames) -> Text {
   what = match event.change {
     :joined(group) => "joins {group_title(group, names)}"
@@ -45,6 +76,8 @@ pub fn event_line(event: Event, names: FileNames) -> Text {
     :resumed(held, why) => "resumes after {seconds(held)}: {release_text(why)}"
     :used_up_allowance => "has used up its allowance, and won't be paused again"
     :refused_signal => "may not be signaled, and won't be paused"
+    :summed_up(tally, true) => "in all: {tally_text(tally)}"
+    :summed_up(tally, false) => "in all: {tally_text(tally)}; its offset was never seen to advance"
   }
 
   "{label(event.name, event.pid)} {what}"

@@ -1,3 +1,8 @@
+import ./meters { Reads }
+import ./policy { Policy }
+import ./readers { Pid, ProcessId, Sighting }
+import ./scans { Cursor }
+
 const strip = FileId { device: 1, inode: 7 }
 const first = GroupId { file: strip, number: 1 }
 
@@ -19,3 +24,39 @@ test "a process's name can't forge a line" {
 }
 
 expect stamped(["a", "b"], 1500ms) == "   1.500s  a\n   1.500s  b\n"
+
+test "totals say when reads weren't measured" {
+  tally = Tally { readers: 2, pauses: 1, held: 2s }
+  expect totals_line("total", tally) == "total: 2 readers, 1 pause (2.000s), reads not measured"
+  expect totals_line("total", Tally {
+    ..tally,
+    reads: Reads { requested: 4096, from_storage: 1024 },
+  }) == "total: 2 readers, 1 pause (2.000s), 4.0 KiB read, 1.0 KiB from storage"
+}
+
+// Has read `speed` bytes a second for two seconds.
+fn reader(pid: Pid, speed: Size, group: GroupId?) -> Reader {
+  start = Clock.monotonic()
+  var reader = Reader.new(ProcessId { pid, start_time: 0 }, Policy {}, start)
+  for second in 0..=2 {
+    cursors: List<Cursor> = [Cursor { descriptor: 3, file: strip, offset: speed * second }]
+    _ = reader.observe(Sighting { name: "r", cursors }, start + second * 1s, stall: 1h)
+  }
+
+  if group is some(joined) { reader.join(joined) }
+  reader
+}
+
+test "groups are listed in order, each from its rear" {
+  second = GroupId { file: strip, number: 2 }
+  readers = [
+    reader(5, 10, second),
+    reader(6, 300, first),
+    reader(7, 1, none),
+    reader(8, 200, first),
+  ]
+  expect group_lines(readers, names()) == [
+    "group 1 on strip.raw: r[8] at 400 B (200 B/s), r[6] at 600 B (300 B/s)",
+    "group 2 on strip.raw: r[5] at 20 B (10 B/s)",
+  ]
+}

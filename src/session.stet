@@ -13,6 +13,7 @@ pub data Plan {
   only: List<Pid>,
   policy: Policy,
   interval: Duration,
+  status_every: Duration,
   until_done: Bool,
 }
 
@@ -24,11 +25,28 @@ type Session {
   log: List<Event> = [],  // not printed yet
 }
 
-fn Session.print_log(edit self) {
-  lines = replace(edit @log, []).map(event => report.event_line(event, @plan.files))
+fn Session.print(self, lines: [Text]) {
   if not lines.is_empty() {
     io.write_stdout(report.stamped(lines, Clock.monotonic() - @started))
   }
+}
+
+fn Session.print_log(edit self) {
+  lines = @log.map(event => report.event_line(event, @plan.files))
+  @log.clear()
+  @print(lines)
+}
+
+fn Session.print_status(self) {
+  @print(
+    report.group_lines(@fleet.readers, @plan.files) + [report.totals_line("so far", @fleet.tally())]
+  )
+}
+
+fn Session.print_summary(edit self) {
+  for reader in @fleet.readers { @log.push(events.summing_up(reader)) }
+  @print_log()
+  @print([report.totals_line("total", @fleet.tally())])
 }
 
 // A process that only holds a file open, as a shell may, isn't waited for.
@@ -37,10 +55,16 @@ fn Session.is_done(self) -> Bool {
 }
 
 fn Session.keep_pacing(edit self) {
+  var next_status = @started + @plan.status_every
   loop {
     @fleet.step(@lookout.look(), edit @log)
     @print_log()
     if @plan.until_done and @is_done() { return }
+
+    if Clock.monotonic() >= next_status {
+      @print_status()
+      next_status = Clock.monotonic() + @plan.status_every
+    }
 
     @lookout.search()
     wait = @fleet.next_step(@plan.interval) - Clock.monotonic()
@@ -70,6 +94,6 @@ pub fn run(plan: Plan) {
 
   as_cleanup(() => {
     session.fleet.release_all(edit session.log)
-    session.print_log()
+    session.print_summary()
   })
 }

@@ -1,6 +1,8 @@
 """A stand-in for a detector: reads a file a tile at a time, and sleeps in place of computing.
 
-usage: detector.py NAME FILE TILE_KIB SLEEP_MS
+usage: detector.py NAME FILE TILE_KIB SLEEP_MS CACHE_MIB
+
+Unless CACHE_MIB is 0, it drops what's that far behind it from the disk cache, as a small cache would.
 
 It obeys these lines on its standard input: `seek OFFSET`, `open FILE` and `sleep MS`.
 """
@@ -8,13 +10,17 @@ import os
 import select
 import sys
 
-name, path, tile_kib, sleep_ms = sys.argv[1:]
-tile, sleep = int(tile_kib) << 10, float(sleep_ms) / 1000
+name, path, tile_kib, sleep_ms, cache_mib = sys.argv[1:]
+tile, sleep, cache = int(tile_kib) << 10, float(sleep_ms) / 1000, int(cache_mib) << 20
 with open("/proc/self/comm", "w") as comm:
     comm.write(name)
 
 file = os.open(path, os.O_RDONLY)
+os.posix_fadvise(file, 0, 0, os.POSIX_FADV_RANDOM)  # Read-ahead would blur the measurements.
 while os.read(file, tile):
+    behind = os.lseek(file, 0, os.SEEK_CUR) - cache
+    if cache and behind >= tile:
+        os.posix_fadvise(file, behind - tile, tile, os.POSIX_FADV_DONTNEED)
     if not select.select([0], [], [], sleep)[0]:
         continue
     line = os.read(0, 4096).decode()

@@ -35,8 +35,8 @@ def is_stopped(pid):
 
 
 class Detector:
-    def __init__(self, name, path, tile_kib, sleep_ms=20):
-        command = [sys.executable, DETECTOR, name, path, str(tile_kib), str(sleep_ms)]
+    def __init__(self, name, path, tile_kib, sleep_ms=20, cache_mib=0):
+        command = [sys.executable, DETECTOR, name, path, str(tile_kib), str(sleep_ms), str(cache_mib)]
         self.process = subprocess.Popen(command, stdin=subprocess.PIPE, bufsize=0)
         self.pid = self.process.pid
         self.label = f"{name}[{self.pid}]"
