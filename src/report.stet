@@ -1,7 +1,7 @@
 // Words what happened, a line at a time.
 import printf
 import ./events { Departure, Event, Release }
-import ./readers { GroupId, Reader }
+import ./readers { Condition, GroupId, Reader }
 import ./scans { FileId }
 import ./tallies { Tally }
 
@@ -48,6 +48,13 @@ pub fn totals_line(heading: Str, tally: Tally) -> Text {
   "{heading}: {tally.readers.with_noun("reader", "readers")}, {tally_text(tally)}"
 }
 
+table state_text(is_paused: Bool, condition: Condition) -> Str {
+  true  | _           => ", paused"
+  false | :running    => ""
+  false | :stopped    => ", stopped"
+  false | :foreground => ", a foreground job that can't be paused"
+}
+
 data Member { group: GroupId, offset: Int, text: Text }
 
 fn as_member(reader: Reader) -> Member? {
@@ -55,7 +62,7 @@ fn as_member(reader: Reader) -> Member? {
   offset = reader.offset() else panic("a member is scanning")
   speed = reader.speed() else panic("a member's speed is known")
   per_second = size(speed.to_int_clamped(0, Int.max_value()))
-  state = if reader.is_paused() { ", paused" } else { "" }
+  state = state_text(reader.is_paused(), reader.condition)
   text = "{label(reader.name, reader.process.pid)} at {size(offset)} ({per_second}/s{state})"
   Member { group, offset, text }
 }

@@ -1,10 +1,12 @@
 """Runs the built program beside real readers, and sees their pauses as their parent does."""
 import contextlib
+import fcntl
 import os
 import re
 import signal
 import subprocess
 import sys
+import termios
 import threading
 import time
 
@@ -35,9 +37,14 @@ def is_stopped(pid):
 
 
 class Detector:
-    def __init__(self, name, path, tile_kib, sleep_ms=20, cache_mib=0):
+    def __init__(self, name, path, tile_kib, sleep_ms=20, cache_mib=0, terminal=None):
+        def take_terminal():
+            os.setsid()
+            fcntl.ioctl(terminal, termios.TIOCSCTTY, 0)
+
+        setup = None if terminal is None else take_terminal
         command = [sys.executable, DETECTOR, name, path, str(tile_kib), str(sleep_ms), str(cache_mib)]
-        self.process = subprocess.Popen(command, stdin=subprocess.PIPE, bufsize=0)
+        self.process = subprocess.Popen(command, stdin=subprocess.PIPE, bufsize=0, preexec_fn=setup)
         self.pid = self.process.pid
         self.label = f"{name}[{self.pid}]"
         self.stops, self.held = 0, 0.0
@@ -66,9 +73,10 @@ class Detector:
 
 
 class Convoy:
-    def __init__(self, arguments):
+    def __init__(self, arguments, **streams):
         with open("report", "wb") as report:
-            self.process = subprocess.Popen([os.environ["PROGRAM"], *arguments.split()], stdout=report)
+            command = [os.environ["PROGRAM"], *arguments.split()]
+            self.process = subprocess.Popen(command, **{"stdout": report, **streams})
         _started.append(self.process)
 
     def report(self):
