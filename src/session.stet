@@ -8,6 +8,8 @@ import ./policy { Policy }
 import ./readers { Pid }
 import ./report { FileNames }
 
+const stale_after = 250ms
+
 pub data Plan {
   files: FileNames,
   only: List<Pid>,
@@ -54,10 +56,18 @@ fn Session.is_done(self) -> Bool {
   @fleet.groups_founded > 0 and not @fleet.readers.any(reader => reader.is_partway())
 }
 
+// If this program was frozen during a look, the readers have moved on, and the one that was leading
+// may now be the rearmost.
+fn fresh<T>(look: fn() -> T fails io.Error) -> T {
+  start = Clock.monotonic()
+  seen = look()
+  if Clock.monotonic() - start < stale_after { seen } else { look() }
+}
+
 fn Session.keep_pacing(edit self) {
   var next_status = @started + @plan.status_every
   loop {
-    @fleet.step(@lookout.look(), edit @log)
+    @fleet.step(fresh(() => @lookout.look()), edit @log)
     @print_log()
     if @plan.until_done and @is_done() { return }
 
@@ -96,4 +106,16 @@ pub fn run(plan: Plan) {
     session.fleet.release_all(edit session.log)
     session.print_summary()
   })
+}
+
+test "a look that was interrupted for long is taken again, just once" {
+  (delay, expected) = each((0s, 1), (1s, 2))
+  var looks = 0
+  latest = fresh(() => {
+    _ = tasks.sleep(delay)
+    looks += 1
+    looks
+  })
+
+  expect latest == expected
 }
