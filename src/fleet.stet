@@ -12,7 +12,7 @@ import ./tallies { Tally }
 pub type Fleet {
   pub readonly policy: Policy,
   pub readonly readers: List<Reader> = [],
-  pub readonly groups_founded: Int = 0,
+  groups_founded: Int = 0,
   exited: Tally = Tally {},
   last_step: MonotonicTime,
 }

@@ -34,7 +34,7 @@ data Options {
   patience: Allowed = defaults.patience,  // split off a reader that's slow for this long
   interval: Period = 25ms,                // look at the readers this often
   status: Period = 10s,                   // list the groups and the totals this often
-  until_done: Bool,                       // exit when the readers have finished
+  until_done: Bool,                       // exit when the last reader has closed the files
 }
 
 Options is cli.Cli {

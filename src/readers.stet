@@ -64,9 +64,6 @@ pub fn Reader.offset(self) -> Offset? { @tracker.scan?.cursor.offset }
 pub fn Reader.speed(self) -> F64? { (try @tracker.scan).speed() }
 pub fn Reader.is_paused(self) -> Bool { @allowance.pause is not none }
 
-// Whether it has been seen reading, and still has a watched file open.
-pub fn Reader.is_partway(self) -> Bool { @has_scanned and @tracker.has_file_open() }
-
 // How long it has been free to run since the last look.
 fn Reader.running_time(self, now: MonotonicTime) -> Duration {
   (now - @last_look) - (@allowance.held(now) - @held_at_last_look)

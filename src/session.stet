@@ -51,9 +51,8 @@ fn Session.print_summary(edit self) {
   @print([report.totals_line("total", @fleet.tally())])
 }
 
-// A process that only holds a file open, as a shell may, isn't waited for.
 fn Session.is_done(self) -> Bool {
-  @fleet.groups_founded > 0 and not @fleet.readers.any(reader => reader.is_partway())
+  @fleet.tally().readers > 0 and not @fleet.readers.any(reader => reader.tracker.has_file_open())
 }
 
 // If this program was frozen during a look, the readers have moved on, and the one that was leading

@@ -70,3 +70,15 @@ def slow_readers_form_another_group_and_convoy_ends_with_the_last_reader():
         reader.process.stdin.close()
         time.sleep(0.2)
     assert convoy.process.wait(10) == 0
+
+
+@scenario
+def a_reader_whose_offset_never_moves_is_measured_and_waited_for():
+    with open("strip", "rb") as strip:
+        convoy = Convoy(f"strip --pid {os.getpid()} --until-done --status 100ms")
+        convoy.wait_for("from storage")
+        os.pread(strip.fileno(), 64 * MIB, 0)
+        convoy.wait_for(" MiB read")
+        assert convoy.process.poll() is None
+    assert convoy.process.wait(10) == 0
+    assert "its offset was never seen to advance" in convoy.report()
