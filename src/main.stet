@@ -93,13 +93,6 @@ fn open_all(files: [cli.File]) -> Watched {
   watched
 }
 
-// Refuses files and processes that can't be watched, before anything is paused.
-fn prepare(options: Options) -> Watched {
-  watched = open_all(options.files)
-  for pid in options.pid { _ = procfs.descriptors(pid) }
-  watched
-}
-
 fn pace(plan: Plan) -> u8 {
   link = guard.start() else return io.report(1, "convoy: the guard process didn't start")
   with Guard = link {
@@ -121,7 +114,13 @@ fn main() -> u8 {
   if Env.args() is [flag] and flag == "--guard" { return guard.serve() }
 
   options = cli.read<Options>("convoy") catch e { return cli.report(e) }
-  watched = prepare(options) catch e { return io.report(2, "convoy: {e}") }
+  watched = open_all(options.files) catch e { return io.report(2, "convoy: {e}") }
+  for pid in options.pid {
+    _ = procfs.descriptors(pid) catch e {
+      return io.report(2, "convoy: can't watch process {pid}: {e}")
+    }
+  }
+
   plan = Plan {
     files: watched.names,
     only: options.pid,

@@ -10,7 +10,8 @@ test "a file or a process that can't be watched is refused" with scenarios {
     expect run_command("strip x")
       == CommandResult { exit_code: 2, stderr: "convoy: \"./x\": no such file or folder\n" }
     expect run_command(".").exit_code == 2
-    expect run_command("strip --pid 77").exit_code == 2
+    unknown = run_command("strip --pid 77")
+    expect unknown.exit_code == 2 and unknown.stderr.contains("can't watch process 77")
   })
 }
 
