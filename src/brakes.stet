@@ -33,6 +33,9 @@ pub fn pause(edit reader: Reader, planned: Pause) -> Outcome {
       and cover(old reader.process, planned.until) returned _
   }
 
+  // A stop that was delivered is always on the reader's account.
+  claim if ProcessControl.signal_exact returned :done { reader.allowance.pause == planned }
+
   process = reader.process
   cover(process, planned.until)
   match ProcessControl.signal_exact(process.pid, process.start_time, :stop) {
@@ -52,6 +55,7 @@ pub fn pause(edit reader: Reader, planned: Pause) -> Outcome {
 pub fn resume(edit reader: Reader, ran_by: MonotonicTime? = none) -> Duration {
   require reader.is_paused()
   claim if succeeds { not reader.is_paused() }
+  claim ProcessControl.signal_exact(reader.process.pid, reader.process.start_time, :cont) called
 
   process = reader.process
   if ProcessControl.signal_exact(process.pid, process.start_time, :cont) is :failed(cause)

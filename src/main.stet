@@ -6,15 +6,20 @@ import file_details
 import io
 import settings
 import sockets
+import unix { ProcessControl }
 import ./allowances
 import ./brakes { Guard }
 import ./guard
+import ./pacing
 import ./policy { Distance, Percent, Policy }
 import ./procfs
 import ./readers { Pid }
 import ./report { FileNames }
 import ./scans { FileId }
 import ./session { Plan }
+
+// Every signal that the program sends goes through one of these.
+claim never uses ProcessControl except [pacing.pace, brakes.resume, guard.serve]
 
 const defaults = Policy {}
 

@@ -86,7 +86,6 @@ pub fn status(pid: Int) -> Status? {
 
 // Where a descriptor stands, if it's open for reading one of `files`.
 pub fn cursor(pid: Pid, descriptor: Int, files: [FileId]) -> Cursor? {
-  // The file is the one that the kernel has behind the descriptor, whatever it's called.
   claim if succeeds and result is some(found) { files.has(found.file) }
 
   lines = io.read("/proc/{pid}/fdinfo/{descriptor}") catch io.Error { reason: :missing, .. } {
@@ -100,6 +99,7 @@ pub fn cursor(pid: Pid, descriptor: Int, files: [FileId]) -> Cursor? {
     return none
   }
 
+  // This link leads to the very file that's open, even if it has been renamed or deleted.
   link = system.any_path("/proc/{pid}/fd/{descriptor}")
   target = try file_details.metadata(link, follow: true)
   file = FileId { device: target.device, inode: target.inode }

@@ -94,6 +94,11 @@ pub fn Tracker.follow(edit self, cursors: [Cursor], ran: Duration, stall: Durati
     goes_on(before, cursors, ran, stall) and after.cursor.file == before.cursor.file
   }
 
+  // Standing still adds up from look to look.
+  claim if old @scan is some(before) and @scan is some(after) {
+    after.idle == if after.cursor.offset == before.cursor.offset { before.idle + ran } else { 0s }
+  }
+
   claim if @scan is some(scan) { cursors.has(scan.cursor) }
 
   before = replace(edit @last_seen, copy cursors)
