@@ -11,3 +11,19 @@
 4. Only readers of the very same file are grouped.
 5. Nobody is left paused, even if this program is killed or frozen.
 6. A reader is only paused for being too far ahead of its own group.
+
+## Other rules that a user would notice
+- A reader is a process. If it has several descriptors on watched files, the first to move is followed until it's closed, goes backward or stalls. So one that changes files and keeps the old one open leaves as stalled.
+- Only read-only descriptors count, so a program that's writing the file is never paused for it.
+- Files are told apart by device and inode. A hard link is the same file and a copy isn't. Convoy holds each file open, and stays with it if its name is given to another.
+- Processes that share one descriptor, as a wrapper and its child do, are each a reader at the same offset.
+- Only the net movement between two looks is seen. A forward seek counts as reading.
+- A reader joins a group once its speed has been measured for 250 ms, and again after a backward seek, a stall or a change of file. Time spent paused doesn't count toward a speed or a stall.
+- A reader with no company has a group of its own, and groups merge when they're within `--reach` and alike in speed.
+- A leader that gets further ahead than `--reach` plus `--lead` leaves its group.
+- A reader runs for at least 20 ms between pauses.
+- A reader that someone else has stopped isn't paused or continued. But a stop that's sent during one of convoy's pauses ends with that pause.
+- A process that convoy may not look at is passed over, and one that it may not signal is grouped but never paused.
+- New readers are found within about 250 ms, or a few seconds on a machine with tens of thousands of open files.
+- Reads are the kernel's counts for each process, from when it's found, while it has a watched file open. They include its other files, and leave out its children and whatever a thread read after the last look at it.
+- While the report's output is blocked, nobody is paced, and the guard ends any pause on time. If the output is closed or the guard is gone, convoy releases everyone and exits with 1.
