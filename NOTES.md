@@ -3,6 +3,7 @@
 ## Open questions about the spec
 - **What is a "delay allowance"?** It's taken to be the total time that one process may be held, over all of its pauses, groups and files. It isn't refilled. Each single pause has a shorter limit of its own.
 - **Which programs may be paused?** Any process that's reading a file that the operator names, unless the operator lists the processes too. Readers of other files are never touched.
+- **When has a reader "changed files", if it keeps the old one open?** When a look finds that its offset there has stood still, and its offset in another watched file has moved. Just opening the other file isn't a change, and nor is moving in both between two looks. So a program that takes slower turns between two watched files leaves its group at each turn. To pace that one, watch only one of them.
 
 ## Rules that must always hold
 1. The rearmost reader in a group is never paused.
@@ -13,7 +14,7 @@
 6. A reader is only paused for being too far ahead of its own group.
 
 ## Other rules that a user would notice
-- A reader is a process. If it has several descriptors on watched files, the first to move is followed until it's closed, goes backward or stalls. So one that changes files and keeps the old one open leaves as stalled.
+- A reader is a process. If it has several descriptors on watched files, the first to move is followed until it's closed, goes backward or stalls, or the reader changes files. One that leaves it open, and goes on to an unwatched file or to a second descriptor on the same file, leaves as stalled.
 - Only read-only descriptors count, so a program that's writing the file is never paused for it.
 - Files are told apart by device and inode. A hard link is the same file and a copy isn't. Convoy holds each file open, and stays with it if its name is given to another.
 - Processes that share one descriptor, as a wrapper and its child do, are each a reader at the same offset.

@@ -34,7 +34,9 @@ with Guard = FakeGuard {}, Process, ProcessControl = FakeProcess { live_pids: [1
 data Program {
   speed: Int,  // in bytes a millisecond
   file: File? = :strip,
+  descriptor: Int = 3,
   offset: Int = 0,
+  left_open: List<Cursor> = [],  // on files that it has moved on from
   start_time: Int = 0,
   stopped_for: Duration? = none,
   held: Duration = 0s,
@@ -60,15 +62,25 @@ fn Program.live(edit self, time: Duration) {
   }
 }
 
+fn Program.cursor(self) -> Cursor? {
+  Cursor { descriptor: @descriptor, file: (try @file).id, offset: @offset }
+}
+
+// Starts to read the other file, and doesn't close this one.
+fn Program.move_on(edit self) {
+  @left_open.push(@cursor() else return)
+  @file = if @file == File.strip { File.other } else { File.strip }
+  @descriptor += 1
+  @offset = 1
+  @has_broken_scan = true
+}
+
 fn World.sightings(self) -> Map<ProcessId, Sighting> {
   var sightings = Map<ProcessId, Sighting>()
   for at, program in @programs {
-    var sighting = Sighting { name: "p{at}", cursors: [] }
+    var sighting = Sighting { name: "p{at}", cursors: program.left_open }
     if program.stopped_for is not none { sighting.condition = :stopped }
-    if program.file is some(file) {
-      sighting.cursors.push(Cursor { descriptor: 3, file: file.id, offset: program.offset })
-    }
-
+    if program.cursor() is some(cursor) { sighting.cursors.push(cursor) }
     sightings[ProcessId { pid: 10 + at, start_time: program.start_time }] = sighting
   }
 
@@ -149,6 +161,18 @@ test "a leader gets away once its allowance is used up, and reopening doesn't re
   expect world.groups() == [1, 1] and world.programs[1].held == held
 }
 
+test "a leader goes on at once when the rear moves to another file and leaves the first open" {
+  var world = world_of([4, 7])
+  while world.programs[1].stopped_for is none { world.run(interval) }
+  world.programs[0].move_on()
+  world.step()
+  expect world.groups() == [0, 1] and world.programs[1].stopped_for is none
+
+  held = world.programs[1].held
+  world.run(2s)
+  expect world.groups() == [2, 1] and world.programs[1].held == held
+}
+
 test "a group splits in two when half of it slows down, and each half is paced" {
   var world = world_of([8, 8, 8, 8], Policy { ..tuning, allowance: 1h })
   world.run(1s)
@@ -184,7 +208,7 @@ test "the totals are what the programs went through, even after one exits" {
 
 type Who = Int where 0 <= it < 4
 type Speed = Int where 0 <= it <= 9
-type Mishap = set_speed(Speed) | seek_back | skip_ahead | open(File?) | restart
+type Mishap = set_speed(Speed) | seek_back | skip_ahead | open(File?) | move_on | restart
 type Mishaps = List<(Who, Mishap)> where it.size <= 24
 
 test "the rules hold whatever the programs do" (mishaps: Mishaps) {
@@ -206,6 +230,7 @@ test "the rules hold whatever the programs do" (mishaps: Mishaps) {
         program.file = file
         program.has_broken_scan = true
       }
+      :move_on => program.move_on()
       :restart => program = Program { speed: program.speed, start_time: program.start_time + 1 }
     }
 

@@ -79,8 +79,7 @@ pub fn Reader.observe(
   // It only keeps its group if it hasn't sought backward, stalled or changed files.
   claim if @group is not none {
     @group == old @group
-      and old @tracker.scan is some(scan)
-      and scans.goes_on(scan, sighting.cursors, (old self).running_time(now), stall)
+      and (old @tracker).goes_on(sighting.cursors, (old self).running_time(now), stall)
   }
 
   // Nothing that a reader does wins back any of its allowance.

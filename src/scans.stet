@@ -45,7 +45,13 @@ fn Scan.move_to(edit self, offset: Offset, ran: Duration) {
   @idle = 0s
 }
 
-fn Scan.advance(edit self, cursors: [Cursor], ran: Duration, stall: Duration) -> Break? {
+fn Scan.advance(
+  edit self,
+  before: [Cursor],
+  cursors: [Cursor],
+  ran: Duration,
+  stall: Duration,
+) -> Break? {
   cursor = cursors.first_where(each => is_same_stream(each, @cursor)) else {
     return if cursors.any(each => each.file != @cursor.file) {
       :changed_files
@@ -60,6 +66,11 @@ fn Scan.advance(edit self, cursors: [Cursor], ran: Duration, stall: Duration) ->
     return none
   }
 
+  // A reader may go on to another file without closing this one.
+  if cursors.any(each => each.file != @cursor.file and has_moved(each, before)) {
+    return :changed_files
+  }
+
   @idle += ran
   if @idle >= stall { :stalled } else { none }
 }
@@ -68,9 +79,15 @@ fn is_same_stream(a: Cursor, b: Cursor) -> Bool {
   a.descriptor == b.descriptor and a.file == b.file
 }
 
+// A descriptor that wasn't there before was opened at the start of its file.
+fn has_moved(cursor: Cursor, before: [Cursor]) -> Bool {
+  if before.has(cursor) { return false }
+  cursor.offset > 0 or before.any(then => is_same_stream(cursor, then))
+}
+
 // A process may have several descriptors open. This follows the first that moves forward, until
 // that scan breaks.
-pub type Tracker { pub readonly scan: Scan? = none, last_seen: List<Cursor> = [] }
+pub type Tracker { pub readonly scan: Scan? = none, pub readonly last_seen: List<Cursor> = [] }
 
 pub fn Tracker.new() -> Tracker { Tracker {} }
 
@@ -78,12 +95,25 @@ pub fn Tracker.new() -> Tracker { Tracker {} }
 pub fn Tracker.has_file_open(self) -> Bool { not @last_seen.is_empty() }
 
 // Whether `cursors` show that the scan has gone on, with no backward seek, stall or change of file.
-pub spec fn goes_on(scan: Scan, cursors: [Cursor], ran: Duration, stall: Duration) -> Bool {
-  any cursor in cursors {
+pub spec fn Tracker.goes_on(self, cursors: [Cursor], ran: Duration, stall: Duration) -> Bool {
+  @scan is some(scan) and any cursor in cursors {
     cursor.descriptor == scan.cursor.descriptor
       and cursor.file == scan.cursor.file
       and (cursor.offset > scan.cursor.offset
-        or (cursor.offset == scan.cursor.offset and scan.idle + ran < stall))
+        or (cursor.offset == scan.cursor.offset
+          and scan.idle + ran < stall
+          and @touches_no_file_but(cursor.file, cursors)))
+  }
+}
+
+// Whether each descriptor on another file is where it was, or is new and hasn't been read yet.
+spec fn Tracker.touches_no_file_but(self, file: FileId, cursors: [Cursor]) -> Bool {
+  every cursor in cursors {
+    cursor.file == file
+      or @last_seen.has(cursor)
+      or (cursor.offset == 0 and every then in @last_seen {
+        then.descriptor != cursor.descriptor or then.file != cursor.file
+      })
   }
 }
 
@@ -91,7 +121,7 @@ pub spec fn goes_on(scan: Scan, cursors: [Cursor], ran: Duration, stall: Duratio
 pub fn Tracker.follow(edit self, cursors: [Cursor], ran: Duration, stall: Duration) -> Break? {
   claim (result is not none) == (old @scan is not none and @scan is none)
   claim if old @scan is some(before) and @scan is some(after) {
-    goes_on(before, cursors, ran, stall) and after.cursor.file == before.cursor.file
+    (old self).goes_on(cursors, ran, stall) and after.cursor.file == before.cursor.file
   }
 
   // Standing still adds up from look to look.
@@ -100,10 +130,11 @@ pub fn Tracker.follow(edit self, cursors: [Cursor], ran: Duration, stall: Durati
   }
 
   claim if @scan is some(scan) { cursors.has(scan.cursor) }
+  claim @last_seen == cursors
 
   before = replace(edit @last_seen, copy cursors)
   if edit @scan is some(scan) {
-    ending = try scan.advance(cursors, ran, stall)
+    ending = try scan.advance(before, cursors, ran, stall)
     @scan = none
     return ending
   }

@@ -73,6 +73,33 @@ test "of several descriptors, the one that moves is followed" {
   expect tracker.scan?.cursor == at(20, descriptor: 9)
 }
 
+fn on_twin(offset: Offset) -> Cursor { at(offset, twin_on_other_disk, descriptor: 4) }
+
+test "a reader that reads another file has changed files, though the first is still open" {
+  var tracker = steady()
+
+  // The new descriptor may be found before its first read, or only after.
+  if each(true, false) { expect tracker.look([at(4000), on_twin(0)]) is none }
+  expect tracker.look([at(4000), on_twin(100)]) == :changed_files
+  expect tracker.look([at(4000), on_twin(200)]) is none
+  expect tracker.scan?.cursor == on_twin(200)
+
+  // Going back to the first file is a change too, wherever in it the reader goes.
+  expect tracker.look([at(each(0, 4100)), on_twin(200)]) == :changed_files
+}
+
+test "a scan goes on while another file is read in step with it, or just stays open" {
+  var tracker = steady()
+  expect tracker.look([at(5000), on_twin(100)]) is none
+  expect tracker.look([at(5000), on_twin(100)]) is none
+  expect tracker.scan?.cursor == at(5000)
+}
+
+test "reading the same file through a second descriptor isn't a change of files" {
+  var tracker = steady()
+  expect tracker.look([at(4000), at(64, descriptor: 4)]) is none
+}
+
 test "a seek to the largest offset doesn't overflow" {
   var tracker = steady()
   expect tracker.follow([at(Int.max_value())], 1us, stall: 1s) is none

@@ -4,7 +4,8 @@ usage: detector.py NAME FILE TILE_KIB SLEEP_MS CACHE_MIB
 
 Unless CACHE_MIB is 0, it drops what's that far behind it from the disk cache, as a small cache would.
 
-It obeys these lines on its standard input: `seek OFFSET`, `open FILE` and `sleep MS`.
+It obeys these lines on its standard input: `seek OFFSET`, `sleep MS`, `open FILE`, and
+`also-open FILE`, which moves to that file without closing the old one.
 """
 import os
 import select
@@ -31,6 +32,8 @@ while os.read(file, tile):
         os.lseek(file, int(value), os.SEEK_SET)
     elif command == "open":
         os.close(file)
+        file = os.open(value, os.O_RDONLY)
+    elif command == "also-open":
         file = os.open(value, os.O_RDONLY)
     else:
         sleep = float(value) / 1000

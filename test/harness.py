@@ -67,6 +67,11 @@ class Detector:
     def tell(self, line):
         self.process.stdin.write(f"{line}\n".encode())
 
+    def jump_ahead(self):
+        """Gets so far ahead that nobody will catch up, though it's within the default reach."""
+        self.tell(f"seek {900 << 20}")
+        wait_until(lambda: self.offset() >= 900 << 20, "the seek")
+
     def offset(self):
         with open(f"/proc/{self.pid}/fdinfo/3") as info:
             return int(info.readline().split()[1])

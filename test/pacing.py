@@ -54,6 +54,19 @@ def readers_leave_when_they_seek_backward_stall_or_change_files():
 
 
 @scenario
+def a_leader_isnt_held_for_a_reader_that_moved_on_and_left_the_file_open():
+    rear, leader = Detector("crop", "strip", 100), Detector("cloud", "strip", 100)
+    leader.jump_ahead()
+    convoy = Convoy("strip twin --stall 1h --allowance 1h --max-pause 1h")
+    convoy.wait_for(f"{leader.label} is paused")
+    group = convoy.group_of(leader)
+    rear.tell("also-open twin")
+    convoy.wait_for(f"{rear.label} leaves group {group}: it changed files")
+    assert not is_stopped(leader.pid)
+    convoy.wait_for(" on twin")
+
+
+@scenario
 def slow_readers_form_another_group_and_convoy_ends_with_the_last_reader():
     fast, *slow = (Detector(name, "strip", 100) for name in "abc")
     convoy = Convoy("strip --patience 1s --until-done")

@@ -13,8 +13,7 @@ sparse_file("strip")
 def hold_a_leader(max_pause, **streams):
     """Returns once a leader is paused, so far ahead that the rear won't catch up."""
     rear, leader = Detector("crop", "strip", 100), Detector("cloud", "strip", 100)
-    leader.tell(f"seek {900 << 20}")
-    wait_until(lambda: leader.offset() >= 900 << 20, "the seek")
+    leader.jump_ahead()
     convoy = Convoy(f"strip --allowance 1h --max-pause {max_pause}", **streams)
     wait_until(lambda: is_stopped(leader.pid), "a pause")
     return convoy, rear, leader
@@ -92,8 +91,7 @@ def a_leader_that_someone_else_stopped_stays_stopped():
     convoy = Convoy("strip --lead 100M")
     convoy.wait_for_group(rear, leader)
     convoy.process.send_signal(signal.SIGSTOP)  # So that it sees the lead and the stop together.
-    leader.tell(f"seek {900 << 20}")
-    wait_until(lambda: leader.offset() >= 900 << 20, "the seek")
+    leader.jump_ahead()
     leader.process.send_signal(signal.SIGSTOP)
     wait_until(lambda: is_stopped(leader.pid), "the stop")
     convoy.process.send_signal(signal.SIGCONT)
@@ -106,8 +104,7 @@ def a_leader_that_someone_else_stopped_stays_stopped():
 def a_terminals_foreground_job_is_grouped_but_not_paused():
     _, terminal = os.openpty()
     rear, leader = Detector("crop", "strip", 100), Detector("cloud", "strip", 100, terminal=terminal)
-    leader.tell(f"seek {900 << 20}")
-    wait_until(lambda: leader.offset() >= 900 << 20, "the seek")
+    leader.jump_ahead()
     convoy = Convoy("strip --status 200ms")
     convoy.wait_for_group(rear, leader)
     convoy.wait_for("a foreground job")
