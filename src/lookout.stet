@@ -10,12 +10,30 @@ import ./scans { Cursor, FileId }
 const search_slice = 2ms
 const search_every = 250ms
 
+// A pass over some processes, which starts again when it has finished and is due.
+type Round { unsearched: List<Pid> = [], due: MonotonicTime = MonotonicTime.distant_past() }
+
+fn Round.restart_if_due<E>(edit self, pids: fn() -> List<Pid> fails E) {
+  now = Clock.monotonic()
+  if @unsearched.is_empty() and now >= @due {
+    @unsearched = pids()
+    @due = now + search_every
+  }
+}
+
+// None once the slice that began at `start` is over.
+fn Round.next(edit self, start: MonotonicTime) -> Pid? {
+  if Clock.monotonic() - start < search_slice { @unsearched.pop() } else { none }
+}
+
 pub type Lookout {
   files: List<FileId>,
   only: List<Pid>,  // if it's empty, any process may be a reader
   known: Map<ProcessId, Sighting> = Map(),
-  unsearched: List<Pid> = [],
-  next_search: MonotonicTime = MonotonicTime.distant_past(),
+  strangers: Round = Round {},
+
+  // Known readers have their own round, so that a change of files is soon seen on a busy machine.
+  readers: Round = Round {},
 }
 
 pub fn Lookout.new(files: [FileId], only: [Pid]) -> Lookout { Lookout { files, only } }
@@ -47,17 +65,27 @@ fn Lookout.search_process(edit self, pid: Pid) {
   @known[ProcessId { pid, start_time: status.start_time }] = Sighting { name: status.name, cursors }
 }
 
-// Goes on with the search for new readers, and for files that known ones have opened.
-pub fn Lookout.search(edit self) {
+fn Lookout.search_readers(edit self) {
+  @readers.restart_if_due(() => @known.map((process, _) => process.pid))
   start = Clock.monotonic()
-  if @unsearched.is_empty() and start >= @next_search {
-    @unsearched = if @only.is_empty() { procfs.pids() } else { @only }
-    @next_search = start + search_every
-  }
+  while @readers.next(start) is some(pid) { @search_process(pid) }
+}
 
-  while Clock.monotonic() - start < search_slice and @unsearched.pop() is some(pid) {
-    if pid != Process.pid() { @search_process(pid) }
-  }
+fn Lookout.search_strangers(edit self) {
+  @strangers.restart_if_due(() => {
+    known = Set.of(@known.map((process, _) => process.pid))
+    pids = if @only.is_empty() { procfs.pids() } else { @only }
+    pids.filter(pid => pid != Process.pid() and not known.has(pid))
+  })
+
+  start = Clock.monotonic()
+  while @strangers.next(start) is some(pid) { @search_process(pid) }
+}
+
+// Goes on with the search for files that known readers have opened, and for new readers.
+pub fn Lookout.search(edit self) {
+  @search_readers()
+  @search_strangers()
 }
 
 // A shell waits for the processes that it put in the terminal's foreground group, and takes the

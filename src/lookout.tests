@@ -33,7 +33,7 @@ fn watch(only: [Pid] = []) -> Lookout {
 fn Lookout.finish_search(edit self) {
   _ = tasks.sleep(search_every)
   @search()
-  while not @unsearched.is_empty() { @search() }
+  while not @strangers.unsearched.is_empty() { @search() }
 }
 
 fn Lookout.offsets(edit self) -> List<(Int, List<Int>)> {
@@ -87,6 +87,35 @@ test "a process is followed through closing, reopening and hiding, until it exit
   }
 
   expect lookout.offsets() == []
+}
+
+// A millisecond passes between readings, so a search gets through one process in each slice.
+shared type BusyClock { time: MonotonicTime }
+
+BusyClock is Clock {
+  forward now, monotonic_micros
+
+  fn monotonic(edit self) -> MonotonicTime {
+    @time += 1ms
+    @time
+  }
+}
+
+test "a reader's new descriptor is found in the middle of a long search, which still ends" {
+  var lookout = watch()
+  for pid in 10..500 { run(pid) }
+  open(499, 3, "/strip", offset: 100)
+  with Clock = BusyClock { time: Clock.monotonic() } {
+    while lookout.offsets().is_empty() { lookout.search() }
+    open(499, 4, "/strip", offset: 7)
+    opened = Clock.monotonic()
+    while Clock.monotonic() - opened < 270ms { lookout.search() }
+    expect lookout.offsets() == [(499, [100, 7])]
+
+    open(10, 3, "/strip")
+    for _ in 0..1000 { lookout.search() }
+    expect lookout.offsets() == [(10, [0]), (499, [100, 7])]
+  }
 }
 
 test "a shell's foreground job is told from a script's child and a stopped process" {
