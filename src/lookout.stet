@@ -28,15 +28,29 @@ fn Round.next(edit self, start: MonotonicTime) -> Pid? {
 
 pub type Lookout {
   files: List<FileId>,
-  only: List<Pid>,  // if it's empty, any process may be a reader
+  pub readonly only: List<ProcessId>,  // if it's empty, any process may be a reader
   known: Map<ProcessId, Sighting> = Map(),
   strangers: Round = Round {},
 
   // Known readers have their own round, so that a change of files is soon seen on a busy machine.
   readers: Round = Round {},
 }
+  claim every process, _ in @known { @only.is_empty() or @only.has(process) }
 
-pub fn Lookout.new(files: [FileId], only: [Pid]) -> Lookout { Lookout { files, only } }
+pub fn Lookout.new(files: [FileId], only: [ProcessId]) -> Lookout { Lookout { files, only } }
+
+// The process that has this pid now. Fails if there's none, or if it may not be looked at.
+//
+// /proc also answers for the id of a thread, but doesn't list it. That gives none, since a process
+// that was watched under two ids would have two allowances.
+pub fn identify(pid: Pid) -> ProcessId? {
+  claim if succeeds and result is some(process) { process.pid == pid }
+
+  _ = procfs.descriptors(pid)
+  is_process = procfs.pids().has(pid)
+  status = procfs.status(pid) else fail io.error("/proc/{pid}", :missing)
+  if is_process { ProcessId { pid, start_time: status.start_time } } else { none }
+}
 
 // A process may belong to another user, or exit halfway through a read, or have a file on a broken
 // disk. Then it just can't be seen. The failures that are left are this program's own.
@@ -62,7 +76,10 @@ fn Lookout.search_process(edit self, pid: Pid) {
   cursors = all_cursors(pid, @files)
   if cursors.is_empty() { return }
   status = unless_hidden(() => procfs.status(pid)) else return
-  @known[ProcessId { pid, start_time: status.start_time }] = Sighting { name: status.name, cursors }
+  process = ProcessId { pid, start_time: status.start_time }
+  if @only.is_empty() or @only.has(process) {
+    @known[process] = Sighting { name: status.name, cursors }
+  }
 }
 
 fn Lookout.search_readers(edit self) {
@@ -74,7 +91,7 @@ fn Lookout.search_readers(edit self) {
 fn Lookout.search_strangers(edit self) {
   @strangers.restart_if_due(() => {
     known = Set.of(@known.map((process, _) => process.pid))
-    pids = if @only.is_empty() { procfs.pids() } else { @only }
+    pids = if @only.is_empty() { procfs.pids() } else { @only.map(process => process.pid) }
     pids.filter(pid => pid != Process.pid() and not known.has(pid))
   })
 

@@ -8,6 +8,7 @@ with Fs, Disk, FileInfo, FileControl = FakeDisk.new(), Process, ProcessControl =
 fn put(path: Str, text: Str) { Fs.files[path] = copy text.bytes }
 
 fn run(pid: Int, state: Str = "R", parent: Int = 1, foreground: Int = -1, start_time: Int = 5) {
+  io.make_folders("/proc/{pid}/fdinfo")
   counters = "0 ".repeat(13)
   put(
     "/proc/{pid}/stat",
@@ -23,7 +24,7 @@ fn open(pid: Int, descriptor: Int, file: Path, offset: Int = 0, flags: Str = "01
 }
 
 // Watches /strip, which has a second name and a copy.
-fn watch(only: [Pid] = []) -> Lookout {
+fn watch(only: [ProcessId] = []) -> Lookout {
   for name in ["/strip", "/copy"] { put(name, "pixels") }
   file_details.make_hard_link("/strip", at: "/alias")
   strip = file_details.metadata("/strip", follow: true) else panic("it was just made")
@@ -55,7 +56,7 @@ test "readers of the file are found under any name, but not of a copy, and not w
 }
 
 test "only the listed processes are looked at, and a hidden one is passed over" {
-  var lookout = watch(only: [10, 11, 99])
+  var lookout = watch(only: [10, 11, 99].map(pid => ProcessId { pid, start_time: 5 }))
   for pid in [10, 11, 12] {
     run(pid)
     open(pid, 3, "/strip")
@@ -64,6 +65,20 @@ test "only the listed processes are looked at, and a hidden one is passed over" 
   Fs.denied.push("/proc/11/fdinfo")
   lookout.finish_search()
   expect lookout.offsets() == [(10, [0])]
+}
+
+test "a process that takes over a listed one's pid isn't looked at" {
+  run(10)
+  var lookout = watch(only: [identify(10) else panic("it's a process")])
+  open(10, 3, "/strip")
+  lookout.finish_search()
+  expect lookout.offsets() == [(10, [0])]
+
+  run(10, start_time: 6)
+  for _ in 0..2 {
+    lookout.finish_search()
+    expect lookout.offsets() == []
+  }
 }
 
 test "a process is followed through closing, reopening and hiding, until it exits" {

@@ -10,10 +10,10 @@ import unix { ProcessControl }
 import ./allowances
 import ./brakes { Guard }
 import ./guard
+import ./lookout
 import ./pacing
 import ./policy { Distance, Percent, Policy }
-import ./procfs
-import ./readers { Pid }
+import ./readers { Pid, ProcessId }
 import ./report { FileNames }
 import ./scans { FileId }
 import ./session { Plan }
@@ -120,15 +120,18 @@ fn main() -> u8 {
 
   options = cli.read<Options>("convoy") catch e { return cli.report(e) }
   watched = open_all(options.files) catch e { return io.report(2, "convoy: {e}") }
+  var only = List<ProcessId>()
   for pid in options.pid {
-    _ = procfs.descriptors(pid) catch e {
+    process = lookout.identify(pid) catch e {
       return io.report(2, "convoy: can't watch process {pid}: {e}")
     }
+
+    only.push(process else return io.report(2, "convoy: {pid} is a thread, and not a process"))
   }
 
   plan = Plan {
     files: watched.names,
-    only: options.pid,
+    only,
     policy: options.policy(),
     interval: options.interval,
     status_every: options.status,

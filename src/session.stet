@@ -5,14 +5,14 @@ import ./events { Event }
 import ./fleet { Fleet }
 import ./lookout { Lookout }
 import ./policy { Policy }
-import ./readers { Pid }
+import ./readers { ProcessId }
 import ./report { FileNames }
 
 const stale_after = 250ms
 
 pub data Plan {
   files: FileNames,
-  only: List<Pid>,
+  only: List<ProcessId>,
   policy: Policy,
   interval: Duration,
   status_every: Duration,
@@ -85,6 +85,11 @@ fn Session.keep_pacing(edit self) {
 pub fn run(plan: Plan) {
   // However pacing ends, the readers are released.
   claim Fleet.release_all called
+
+  // If the operator listed some processes, no other is ever paced.
+  claim before Fleet.step(_, sightings, _) {
+    every process, _ in sightings { plan.only.is_empty() or plan.only.has(process) }
+  }
 
   var session = Session {
     plan,
