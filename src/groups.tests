@@ -11,6 +11,7 @@ type Field {
   movers: List<Mover>,
   readers: List<Reader>,
   now: MonotonicTime,
+  policy: Policy = tuning,
   founded: Int = 0,
   log: List<Event> = [],
 }
@@ -34,7 +35,7 @@ fn Field.run(edit self, time: Duration) -> List<Int> {
       _ = @readers[at].observe(Sighting { name: "r", cursors: [cursor] }, @now, tuning.stall)
     }
 
-    regroup(edit @readers, edit @founded, tuning, 100ms, edit @log)
+    regroup(edit @readers, edit @founded, @policy, 100ms, edit @log)
   }
 
   @readers.map(reader => reader.group?.number else 0)
@@ -60,6 +61,13 @@ test "a reader that's far away, much slower or on another file gets its own grou
 
   var field = field_of([Mover {}, other, Mover {}])
   expect field.run(10s) == [1, 2, 1]
+}
+
+test "the policy says what counts as slow" {
+  (slow_percent, expected) = each((29, [1, 1]), (31, [1, 2]))
+  var field = field_of([Mover {}, Mover { step: 30 }])
+  field.policy.slow_percent = slow_percent
+  expect field.run(5s) == expected
 }
 
 test "a chain of neighbors doesn't stretch a group beyond its reach" {

@@ -21,6 +21,12 @@ import ./session { Plan }
 // Every signal that the program sends goes through one of these.
 claim never uses ProcessControl except [pacing.pace, brakes.resume, guard.serve]
 
+// There's one session, and it does what the command line says.
+claim before session.run(plan) {
+  not session.run called
+    and any cli.read<Options>(_, _, _, _, _) returned options { options.asks_for(plan) }
+}
+
 const defaults = Policy {}
 
 // Keeps programs that are scanning the same FILE close enough together to share the disk cache.
@@ -83,6 +89,20 @@ fn Options.policy(self) -> Policy {
   }
 }
 
+spec fn Options.asks_for(self, plan: Plan) -> Bool {
+  plan.only.map(process => process.pid) == @pid
+    and plan.policy.lead == @lead.bytes
+    and plan.policy.reach == @reach.bytes
+    and plan.policy.allowance == @allowance
+    and plan.policy.max_pause == @max_pause
+    and plan.policy.stall == @stall
+    and plan.policy.slow_percent == @slow
+    and plan.policy.patience == @patience
+    and plan.interval == @interval
+    and plan.status_every == @status
+    and plan.until_done == @until_done
+}
+
 // The files stay open, so that no other file can take over one's inode number if it's deleted.
 data Watched { names: FileNames = Map(), handles: List<io.File> = [] }
 
@@ -121,7 +141,9 @@ fn main() -> u8 {
   options = cli.read<Options>("convoy") catch e { return cli.report(e) }
   watched = open_all(options.files) catch e { return io.report(2, "convoy: {e}") }
   var only = List<ProcessId>()
-  for pid in options.pid {
+  for at, pid in options.pid {
+    invariant only.map(process => process.pid) == options.pid[..at]
+
     process = lookout.identify(pid) catch e {
       return io.report(2, "convoy: can't watch process {pid}: {e}")
     }

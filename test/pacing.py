@@ -86,6 +86,14 @@ def slow_readers_form_another_group_and_convoy_ends_with_the_last_reader():
 
 
 @scenario
+def a_much_slower_reader_is_waited_for_if_the_operator_says_so():
+    rear, leader = Detector("crop", "strip", 100), Detector("cloud", "strip", 1000)
+    convoy = Convoy("strip --slow 1 --lead 4M")
+    convoy.wait_for_group(rear, leader)
+    convoy.wait_for(f"{leader.label} is paused")
+
+
+@scenario
 def a_reader_whose_offset_never_moves_is_measured_and_waited_for():
     with open("strip", "rb") as strip:
         convoy = Convoy(f"strip --pid {os.getpid()} --until-done --status 100ms")

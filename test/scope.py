@@ -1,5 +1,8 @@
 #!/usr/bin/env python3
 """Checks that convoy keeps to the processes and files that the operator named."""
+import contextlib
+import glob
+import os
 import subprocess
 import threading
 import time
@@ -27,3 +30,29 @@ def a_threads_id_is_refused():
     convoy = Convoy(f"strip --pid {thread.native_id}", stderr=subprocess.PIPE)
     assert convoy.process.wait(10) == 2
     assert b"is a thread" in convoy.process.stderr.read()
+
+
+def has_open(pid, file):
+    for link in glob.glob(f"/proc/{pid}/fd/*"):
+        with contextlib.suppress(FileNotFoundError):  # It was closed since the listing.
+            if os.path.samestat(os.stat(link), file):
+                return True
+    return False
+
+
+@scenario
+def a_deleted_file_is_held_open_so_that_no_other_is_taken_for_it():
+    sparse_file("passing")
+    original = os.stat("passing")
+    convoy = Convoy("passing strip --status 100ms")
+    convoy.wait_for("so far")
+    os.remove("passing")
+    sparse_file("passing")
+
+    # Whether a free inode is reused is up to the file system, so this looks at the cause too.
+    assert has_open(convoy.process.pid, original)
+
+    stranger, reader = Detector("cloud", "passing", 100), Detector("crop", "strip", 100)
+    convoy.wait_for_group(reader)
+    convoy.stop()
+    assert stranger.label not in convoy.report()
