@@ -28,6 +28,16 @@ spec fn fits(pause: Pause, spent: Duration, total: Duration, max_pause: Duration
     and spent.micros() + longest <= total.micros()
 }
 
+// Whether this is `earlier` at a later time. Its limits are the same, nothing that was spent has
+// been given back, and a pause that was under way still is, or has been counted.
+pub spec fn Allowance.continues(self, earlier: Allowance) -> Bool {
+  @total == earlier.total
+    and @max_pause == earlier.max_pause
+    and @spent >= earlier.spent
+    and @pauses >= earlier.pauses
+    and (earlier.pause is none or @pause == earlier.pause or @pauses > earlier.pauses)
+}
+
 pub fn Allowance.new(total: Duration, max_pause: Duration) -> Allowance {
   claim result.total == total and result.max_pause == max_pause
   claim result.spent == 0s and result.pause is none

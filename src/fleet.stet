@@ -16,6 +16,26 @@ pub type Fleet {
   exited: Tally = Tally {},
   last_step: MonotonicTime,
 }
+  // No process has two allowances.
+  claim every first in 0..@readers.size {
+    every second in 0..first { @readers[first].process != @readers[second].process }
+  }
+
+  // Each allowance is the one that the operator set.
+  claim every reader in @readers {
+    reader.allowance.total == @policy.allowance and reader.allowance.max_pause == @policy.max_pause
+  }
+
+  claim every method { @policy == old @policy }
+
+  // Only a step drops a reader, and it says which ones it keeps.
+  claim every pub method except [step] {
+    every earlier in old @readers { keeps_account_of(@readers, earlier) }
+  }
+
+spec fn keeps_account_of(readers: [Reader], earlier: Reader) -> Bool {
+  any reader in readers { reader.continues(earlier) }
+}
 
 pub fn Fleet.new(policy: Policy) -> Fleet { Fleet { policy, last_step: Clock.monotonic() } }
 
@@ -32,8 +52,14 @@ fn Fleet.drop_exited(edit self, sightings: Map<ProcessId, Sighting>, edit log: L
 }
 
 fn Fleet.add_new(edit self, sightings: Map<ProcessId, Sighting>, now: MonotonicTime) {
+  claim every earlier in old @readers { keeps_account_of(@readers, earlier) }
+
   known = Set.of(@readers.map(reader => reader.process))
   for process, _ in sightings {
+    invariant every reader in @readers {
+      known.has(reader.process) or not _rest.has(reader.process)
+    }
+
     if not known.has(process) { @readers.push(Reader.new(process, @policy, now)) }
   }
 }
@@ -59,6 +85,21 @@ fn observe(
   if former_group is some(group) { log.push(events.about(reader, :left(group, :broke(ending)))) }
 }
 
+fn observe_all(
+  edit readers: [Reader],
+  sightings: Map<ProcessId, Sighting>,
+  now: MonotonicTime,
+  policy: Policy,
+  edit log: List<Event>,
+) {
+  claim every at, reader in readers { reader.continues((old readers)[at]) }
+
+  for edit reader in readers {
+    sighting = sightings.get(reader.process) else panic("the others were dropped")
+    observe(edit reader, sighting, now, policy, edit log)
+  }
+}
+
 // Acts on a look at all the readers. One that isn't in `sightings` has exited.
 pub fn Fleet.step(edit self, sightings: Map<ProcessId, Sighting>, edit log: List<Event>) {
   // Whoever is paused after a step has a member of its own group behind it.
@@ -68,14 +109,15 @@ pub fn Fleet.step(edit self, sightings: Map<ProcessId, Sighting>, edit log: List
     }
   }
 
+  // A process keeps its allowance for as long as it's seen, whatever it does.
+  claim every earlier in old @readers {
+    if sightings.has(earlier.process) { keeps_account_of(@readers, earlier) }
+  }
+
   now = Clock.monotonic()
   @drop_exited(sightings, edit log)
   @add_new(sightings, now)
-  for edit reader in @readers {
-    sighting = sightings.get(reader.process) else panic("the others were dropped")
-    observe(edit reader, sighting, now, @policy, edit log)
-  }
-
+  observe_all(edit @readers, sightings, now, @policy, edit log)
   groups.regroup(edit @readers, edit @groups_founded, @policy, now - @last_step, edit log)
   @last_step = now
   pacing.pace(edit @readers, @policy, edit log)

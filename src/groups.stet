@@ -110,6 +110,10 @@ pub fn regroup(
   elapsed: Duration,
   edit log: List<Event>,
 ) {
+  claim every at, reader in readers {
+    reader.process == (old readers)[at].process and reader.allowance == (old readers)[at].allowance
+  }
+
   shed(edit readers, policy, elapsed, edit log)
   var spreads = merge(edit readers, policy, edit log)
   for edit reader in readers {

@@ -36,6 +36,9 @@ pub type Lookout {
   readers: Round = Round {},
 }
   claim every process, _ in @known { @only.is_empty() or @only.has(process) }
+  claim every method except [look] {
+    every process, _ in old @known { @known.has(process) }
+  }
 
 pub fn Lookout.new(files: [FileId], only: [ProcessId]) -> Lookout { Lookout { files, only } }
 
@@ -125,6 +128,15 @@ fn counters_of(pid: Pid) -> Counters? {
   if counters.is_empty() { none } else { counters }
 }
 
+spec fn was_seen_gone(process: ProcessId) -> Bool {
+  any procfs.status(pid) returned found {
+    pid == process.pid
+      and if found is some(status) {
+        status.start_time != process.start_time or status.state is 'Z' | 'X'
+      }
+  }
+}
+
 // None if the process has exited.
 fn look_again(process: ProcessId, last: Sighting, files: [FileId]) -> Sighting? {
   var cursors = cursors_among(process.pid, last.cursors.map(cursor => cursor.descriptor), files)
@@ -147,6 +159,10 @@ fn look_again(process: ProcessId, last: Sighting, files: [FileId]) -> Sighting? 
 
 // Looks at each process that has been found, and hasn't exited.
 pub fn Lookout.look(edit self) -> Map<ProcessId, Sighting> {
+  // A process is only forgotten, and its allowance with it, once /proc has shown that it's gone.
+  claim every process, _ in old @known { @known.has(process) or was_seen_gone(process) }
+  claim if succeeds { identical(result, @known) }
+
   var sightings = Map<ProcessId, Sighting>()
   for process, last in @known {
     // A process that's only hidden is kept, or it would come back with a new allowance.

@@ -86,6 +86,8 @@ pub fn pace(edit readers: [Reader], policy: Policy, edit log: List<Event>) {
     is_ahead(reader, old readers, policy.lead) and reader.condition is :running
   }
 
+  claim every at, reader in readers { reader.continues((old readers)[at]) }
+
   for at in 0..readers.size {
     lead = lead_of(readers[at], readers)
     match order_for(readers[at], lead, policy, Clock.monotonic()) {

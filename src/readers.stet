@@ -64,6 +64,11 @@ pub fn Reader.offset(self) -> Offset? { @tracker.scan?.cursor.offset }
 pub fn Reader.speed(self) -> F64? { (try @tracker.scan).speed() }
 pub fn Reader.is_paused(self) -> Bool { @allowance.pause is not none }
 
+// Whether this is the same process as `earlier`, with the allowance that it had.
+pub spec fn Reader.continues(self, earlier: Reader) -> Bool {
+  @process == earlier.process and @allowance.continues(earlier.allowance)
+}
+
 // How long it has been free to run since the last look.
 fn Reader.running_time(self, now: MonotonicTime) -> Duration {
   (now - @last_look) - (@allowance.held(now) - @held_at_last_look)

@@ -91,6 +91,9 @@ pub fn run(plan: Plan) {
     every process, _ in sightings { plan.only.is_empty() or plan.only.has(process) }
   }
 
+  // Starting either of these afresh would give every reader a new allowance.
+  claim Fleet.new.calls.size <= 1 and Lookout.new.calls.size <= 1
+
   var session = Session {
     plan,
     lookout: Lookout.new(plan.files.keys(), plan.only),
