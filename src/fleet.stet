@@ -1,5 +1,6 @@
 // All the readers, and the step that's taken after each look at them.
 import ./allowances
+import ./brakes
 import ./events { Event }
 import ./groups
 import ./pacing
@@ -37,9 +38,17 @@ spec fn keeps_account_of(readers: [Reader], earlier: Reader) -> Bool {
   any reader in readers { reader.continues(earlier) }
 }
 
+spec fn is_untouched_in(readers: [Reader], earlier: Reader) -> Bool {
+  any reader in readers { identical(reader, earlier) }
+}
+
 pub fn Fleet.new(policy: Policy) -> Fleet { Fleet { policy, last_step: Clock.monotonic() } }
 
 fn Fleet.drop_exited(edit self, sightings: Map<ProcessId, Sighting>, edit log: List<Event>) {
+  claim every earlier in old @readers {
+    if sightings.has(earlier.process) { is_untouched_in(@readers, earlier) }
+  }
+
   for edit reader in @readers {
     if sightings.has(reader.process) { continue }
     if reader.is_paused() { pacing.release(edit reader, :exited, edit log) }
@@ -52,7 +61,7 @@ fn Fleet.drop_exited(edit self, sightings: Map<ProcessId, Sighting>, edit log: L
 }
 
 fn Fleet.add_new(edit self, sightings: Map<ProcessId, Sighting>, now: MonotonicTime) {
-  claim every earlier in old @readers { keeps_account_of(@readers, earlier) }
+  claim every earlier in old @readers { is_untouched_in(@readers, earlier) }
 
   known = Set.of(@readers.map(reader => reader.process))
   for process, _ in sightings {
@@ -85,6 +94,18 @@ fn observe(
   if former_group is some(group) { log.push(events.about(reader, :left(group, :broke(ending)))) }
 }
 
+// Whether a reader was scanning, and has now sought backward, stalled or changed files.
+spec fn has_broken_off(
+  reader: Reader,
+  sightings: Map<ProcessId, Sighting>,
+  now: MonotonicTime,
+  policy: Policy,
+) -> Bool {
+  reader.tracker.scan is not none
+    and sightings.get(reader.process) is some(seen)
+    and not reader.goes_on(seen, now, policy.stall)
+}
+
 fn observe_all(
   edit readers: [Reader],
   sightings: Map<ProcessId, Sighting>,
@@ -93,11 +114,37 @@ fn observe_all(
   edit log: List<Event>,
 ) {
   claim every at, reader in readers { reader.continues((old readers)[at]) }
+  claim if succeeds {
+    every at, reader in readers {
+      reader.agrees_with(sightings)
+        and if reader.tracker.scan is not none {
+          not has_broken_off((old readers)[at], sightings, now, policy)
+        }
+    }
+  }
 
   for edit reader in readers {
     sighting = sightings.get(reader.process) else panic("the others were dropped")
     observe(edit reader, sighting, now, policy, edit log)
   }
+}
+
+// Whether a look found a process running, and another one more than `lead` behind it in the same
+// file. This uses nothing that the fleet has worked out.
+spec fn was_seen_leading(
+  process: ProcessId,
+  sightings: Map<ProcessId, Sighting>,
+  lead: Int,
+) -> Bool {
+  sightings.get(process) is some(own)
+    and own.condition is :running
+    and any other, theirs in sightings {
+      other != process and any front in own.cursors {
+        any rear in theirs.cursors {
+          rear.file == front.file and front.offset - rear.offset > lead
+        }
+      }
+    }
 }
 
 // Acts on a look at all the readers. One that isn't in `sightings` has exited.
@@ -106,6 +153,25 @@ pub fn Fleet.step(edit self, sightings: Map<ProcessId, Sighting>, edit log: List
   claim if succeeds {
     every reader in @readers {
       if reader.is_paused() { pacing.is_ahead(reader, @readers, 0) }
+    }
+  }
+
+  // That goes by this look's offsets, and not by any that are left from an earlier one.
+  claim if succeeds {
+    every reader in @readers { reader.agrees_with(sightings) }
+  }
+
+  // Nobody is stopped unless the look itself shows someone to wait for.
+  claim before brakes.pause(reader, _) {
+    was_seen_leading(reader.process, sightings, old @policy.lead)
+  }
+
+  // A reader that has sought backward, stalled or changed files ends the step in no group.
+  claim if succeeds {
+    every earlier in old @readers {
+      if has_broken_off(earlier, sightings, @last_step, @policy) {
+        every reader in @readers { reader.process != earlier.process or reader.group is none }
+      }
     }
   }
 

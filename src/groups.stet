@@ -111,7 +111,8 @@ pub fn regroup(
   edit log: List<Event>,
 ) {
   claim every at, reader in readers {
-    reader.process == (old readers)[at].process and reader.allowance == (old readers)[at].allowance
+    earlier = (old readers)[at]
+    reader.is_seen_as(earlier) and reader.allowance == earlier.allowance
   }
 
   shed(edit readers, policy, elapsed, edit log)

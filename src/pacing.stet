@@ -83,10 +83,15 @@ pub fn pace(edit readers: [Reader], policy: Policy, edit log: List<Event>) {
 
   // Nor is it stopped even for a moment. Only a running reader that's too far ahead is.
   claim before brakes.pause(reader, _) {
-    is_ahead(reader, old readers, policy.lead) and reader.condition is :running
+    is_ahead(reader, old readers, policy.lead)
+      and reader.condition is :running
+      and any earlier in old readers { reader.is_seen_as(earlier) }
   }
 
-  claim every at, reader in readers { reader.continues((old readers)[at]) }
+  claim every at, reader in readers {
+    earlier = (old readers)[at]
+    reader.is_seen_as(earlier) and reader.continues(earlier)
+  }
 
   for at in 0..readers.size {
     lead = lead_of(readers[at], readers)

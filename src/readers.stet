@@ -69,6 +69,25 @@ pub spec fn Reader.continues(self, earlier: Reader) -> Bool {
   @process == earlier.process and @allowance.continues(earlier.allowance)
 }
 
+// Whether this is the same process as `earlier`, as of the same look.
+pub spec fn Reader.is_seen_as(self, earlier: Reader) -> Bool {
+  @process == earlier.process
+    and @condition == earlier.condition
+    and identical(@tracker, earlier.tracker)
+}
+
+// Whether its condition, file and offset are those that a look found.
+pub spec fn Reader.agrees_with(self, sightings: Map<ProcessId, Sighting>) -> Bool {
+  sightings.get(@process) is some(seen)
+    and @condition == seen.condition
+    and if @tracker.scan is some(scan) { seen.cursors.has(scan.cursor) }
+}
+
+// Whether a look at `now` finds no backward seek, stall or change of file.
+pub spec fn Reader.goes_on(self, sighting: Sighting, now: MonotonicTime, stall: Duration) -> Bool {
+  @tracker.goes_on(sighting.cursors, @running_time(now), stall)
+}
+
 // How long it has been free to run since the last look.
 fn Reader.running_time(self, now: MonotonicTime) -> Duration {
   (now - @last_look) - (@allowance.held(now) - @held_at_last_look)
@@ -83,8 +102,7 @@ pub fn Reader.observe(
 ) -> Break? {
   // It only keeps its group if it hasn't sought backward, stalled or changed files.
   claim if @group is not none {
-    @group == old @group
-      and (old @tracker).goes_on(sighting.cursors, (old self).running_time(now), stall)
+    @group == old @group and (old self).goes_on(sighting, now, stall)
   }
 
   // Nothing that a reader does wins back any of its allowance.
