@@ -4,6 +4,7 @@ import sim
 import tasks
 import unix { FakeProcess, Process, ProcessControl }
 import ./brakes { Guard }
+import ./machine { FakeGuard }
 import ./scans { Cursor, FileId }
 
 const tuning = Policy {
@@ -22,14 +23,7 @@ table File | id: FileId {
   other    | FileId { device: 2, inode: 7 }
 }
 
-shared type FakeGuard {}
-
-FakeGuard is Guard {
-  fn cover(self, _process: ProcessId, _until: MonotonicTime) -> Guard.cover { :covered }
-  fn uncover(self, _process: ProcessId) -> Guard.uncover { :uncovered }
-}
-
-with Guard = FakeGuard {}, Process, ProcessControl = FakeProcess { live_pids: [10, 11, 12, 13] }
+with Guard = FakeGuard.new(), Process, ProcessControl = FakeProcess { live_pids: [10, 11, 12, 13] }
 
 data Program {
   speed: Int,  // in bytes a millisecond

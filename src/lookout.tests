@@ -2,33 +2,15 @@ import file_details
 import system { FakeDisk }
 import tasks
 import unix { FakeProcess, FileControl, FileInfo, ProcessControl }
+import ./machine { open, put, run }
 
 with Fs, Disk, FileInfo, FileControl = FakeDisk.new(), Process, ProcessControl = FakeProcess.new()
 
-fn put(path: Str, text: Str) { Fs.files[path] = copy text.bytes }
-
-fn run(pid: Int, state: Str = "R", parent: Int = 1, foreground: Int = -1, start_time: Int = 5) {
-  io.make_folders("/proc/{pid}/fdinfo")
-  counters = "0 ".repeat(13)
-  put(
-    "/proc/{pid}/stat",
-    "{pid} (p{pid}) {state} {parent} 70 70 0 {foreground} {counters}{start_time} 0\n",
-  )
-}
-
-// Has a process open a file. Like Linux before 5.14, this gives no inode in fdinfo.
-fn open(pid: Int, descriptor: Int, file: Path, offset: Int = 0, flags: Str = "0100000") {
-  put("/proc/{pid}/fdinfo/{descriptor}", "pos:\t{offset}\nflags:\t{flags}\n")
-  io.make_folders("/proc/{pid}/fd")
-  file_details.make_symlink(file, at: "/proc/{pid}/fd/{descriptor}")
-}
-
 // Watches /strip, which has a second name and a copy.
 fn watch(only: [ProcessId] = []) -> Lookout {
-  for name in ["/strip", "/copy"] { put(name, "pixels") }
+  for name in ["strip", "copy"] { put("/{name}", "pixels") }
   file_details.make_hard_link("/strip", at: "/alias")
-  strip = file_details.metadata("/strip", follow: true) else panic("it was just made")
-  Lookout.new([FileId { device: strip.device, inode: strip.inode }], only)
+  Lookout.new([machine.id_of("/strip")], only)
 }
 
 fn Lookout.finish_search(edit self) {
@@ -155,6 +137,7 @@ test "each thread's reads are measured, if the kernel counts them" {
   }
 
   for thread in [10, 11] {
+    io.make_folders("/proc/10/task/{thread}")
     put("/proc/10/task/{thread}/io", "rchar: {thread}\nread_bytes: 4\n")
   }
 

@@ -2,20 +2,14 @@ import sim
 import tasks
 import unix { FakeProcess, Process, ProcessControl, SignalKind }
 import ./brakes { Guard }
+import ./machine { FakeGuard }
 import ./readers { Condition, GroupId, ProcessId, Sighting }
 import ./scans { Cursor, FileId, Offset }
 
 const strip = FileId { device: 1, inode: 7 }
 const tuning = Policy { lead: 1000, allowance: 700ms }
 
-shared type FakeGuard {}
-
-FakeGuard is Guard {
-  fn cover(self, _process: ProcessId, _until: MonotonicTime) -> Guard.cover { :covered }
-  fn uncover(self, _process: ProcessId) -> Guard.uncover { :uncovered }
-}
-
-with Guard = FakeGuard {}, Process, ProcessControl = FakeProcess { live_pids: [10, 11, 12] }
+with Guard = FakeGuard.new(), Process, ProcessControl = FakeProcess { live_pids: [10, 11, 12] }
 
 fn Reader.move_to(edit self, offset: Offset, condition: Condition = :running) {
   cursors: List<Cursor> = [Cursor { descriptor: 3, file: strip, offset }]
