@@ -22,6 +22,8 @@
 - A reader joins a group once its speed has been measured for 250 ms, and again after a backward seek, a stall or a change of file. Time spent paused doesn't count toward a speed or a stall.
 - A reader with no company has a group of its own, and groups merge when they're within `--reach` and alike in speed.
 - A leader that gets further ahead than `--reach` plus `--lead` leaves its group.
+- If convoy is held up for 250 ms during a look, it looks again, just once. If that happens after a look, it begins no pause until the next.
+- If convoy is frozen between a look and ending a pause, it can't tell whether the guard ended it. So it charges and reports the whole freeze as that pause.
 - A reader runs for at least 20 ms between pauses.
 - A reader that someone else has stopped isn't paused or continued. But a stop that's sent during one of convoy's pauses ends with that pause.
 - `--pid` means the process that has that id when convoy starts, and not a later one that's given it. A thread's id is refused.

@@ -3,6 +3,11 @@ import unix { ProcessControl }
 import ./allowances { Pause }
 import ./readers { ProcessId, Reader }
 
+// The guard gives this program a head start, and still acts within a pause's slack.
+pub const grace = 10ms
+
+claim grace < allowances.slack
+
 pub port Guard {
   // Asks the guard to continue the process soon after `until`, or when this program ends.
   cover(process: ProcessId, until: MonotonicTime) within 1s -> covered | lost
@@ -13,7 +18,7 @@ pub port Guard {
 
 pub type Failure = guard_lost | cannot_resume(readers.Pid)
 
-pub type Outcome = paused | gone | refused
+pub type Outcome = paused | gone | refused | too_late
 
 fn cover(process: ProcessId, until: MonotonicTime) {
   claim if succeeds { Guard.cover(process, until) returned :covered }
@@ -24,7 +29,8 @@ fn cover(process: ProcessId, until: MonotonicTime) {
 // A guard that's lost has nothing to forget, and the next `cover` reports the loss.
 fn uncover(process: ProcessId) { _ = Guard.uncover(process) }
 
-pub fn pause(edit reader: Reader, planned: Pause) -> Outcome {
+// Stops a reader, unless that can't be done before `deadline`.
+pub fn pause(edit reader: Reader, planned: Pause, deadline: MonotonicTime) -> Outcome {
   proved require reader.allowance.allows(planned)
 
   // Only this reader is stopped, and only once the guard has been told when to continue it.
@@ -38,6 +44,13 @@ pub fn pause(edit reader: Reader, planned: Pause) -> Outcome {
 
   process = reader.process
   cover(process, planned.until)
+
+  // This program may have been held up on the way here, even until the guard has had its turn.
+  if Clock.monotonic() >= min(deadline, planned.until + grace) {
+    uncover(process)
+    return :too_late
+  }
+
   match ProcessControl.signal_exact(process.pid, process.start_time, :stop) {
     :done => {
       reader.allowance.begin(planned)

@@ -147,8 +147,14 @@ spec fn was_seen_leading(
     }
 }
 
-// Acts on a look at all the readers. One that isn't in `sightings` has exited.
-pub fn Fleet.step(edit self, sightings: Map<ProcessId, Sighting>, edit log: List<Event>) {
+// Acts on a look at all the readers, which ended at `now`. One that isn't in `sightings` has
+// exited.
+pub fn Fleet.step(
+  edit self,
+  sightings: Map<ProcessId, Sighting>,
+  now: MonotonicTime,
+  edit log: List<Event>,
+) {
   // Whoever is paused after a step has a member of its own group behind it.
   claim if succeeds {
     every reader in @readers {
@@ -162,7 +168,7 @@ pub fn Fleet.step(edit self, sightings: Map<ProcessId, Sighting>, edit log: List
   }
 
   // Nobody is stopped unless the look itself shows someone to wait for.
-  claim before brakes.pause(reader, _) {
+  claim before brakes.pause(reader, _, _) {
     was_seen_leading(reader.process, sightings, old @policy.lead)
   }
 
@@ -180,13 +186,12 @@ pub fn Fleet.step(edit self, sightings: Map<ProcessId, Sighting>, edit log: List
     if sightings.has(earlier.process) { keeps_account_of(@readers, earlier) }
   }
 
-  now = Clock.monotonic()
   @drop_exited(sightings, edit log)
   @add_new(sightings, now)
   observe_all(edit @readers, sightings, now, @policy, edit log)
   groups.regroup(edit @readers, edit @groups_founded, @policy, now - @last_step, edit log)
   @last_step = now
-  pacing.pace(edit @readers, @policy, edit log)
+  pacing.pace(edit @readers, @policy, now, edit log)
 }
 
 // The next step is due `interval` after the last, or sooner if a pause has to end.

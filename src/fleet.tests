@@ -113,7 +113,7 @@ fn World.check_rules(self) {
 }
 
 fn World.step(edit self) {
-  @fleet.step(@sightings(), edit @log)
+  @fleet.step(@sightings(), Clock.monotonic(), edit @log)
   @deliver_signals()
   @check_rules()
   for edit program in @programs { program.has_broken_scan = false }
@@ -193,7 +193,7 @@ test "the totals are what the programs went through, even after one exits" {
   world.deliver_signals()
   held = world.programs[1].held + world.programs[2].held
   _ = world.programs.pop()
-  world.fleet.step(world.sightings(), edit world.log)
+  world.fleet.step(world.sightings(), Clock.monotonic(), edit world.log)
 
   pauses = world.log.count(event => event.change is :resumed(_, _))
   expect pauses > 0 and world.fleet.tally() == Tally { readers: 3, pauses, held }

@@ -6,14 +6,8 @@ import net
 import sockets
 import tasks
 import unix { Process, ProcessControl }
-import ./allowances
-import ./brakes { Guard }
+import ./brakes { Guard, grace }
 import ./readers { Pid, ProcessId }
-
-// The guard gives the first copy a head start, and still acts within a pause's slack.
-const grace = 10ms
-
-claim grace < allowances.slack
 
 // Times are in microseconds since boot, which is a clock that both processes can read.
 type Message = cover(pid: Pid, start_time: Int, until: Int) | uncover(pid: Pid, start_time: Int)

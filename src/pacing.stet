@@ -5,6 +5,9 @@ import ./events { Event, Release }
 import ./policy { Policy }
 import ./readers { Reader }
 
+// A look that's this old is no reason to pause anyone, since the leader may have been overtaken.
+pub const stale_after = 250ms
+
 // Whether a member of `reader`'s own group is more than `distance` behind it.
 pub spec fn is_ahead(reader: Reader, readers: [Reader], distance: Int) -> Bool {
   reader.group is not none and reader.tracker.scan is some(own) and any other in readers {
@@ -59,12 +62,19 @@ pub fn release(
   if reader.allowance.is_used_up() { log.push(events.about(reader, :used_up_allowance)) }
 }
 
-fn hold(edit reader: Reader, pause: Pause, lead: Int, edit log: List<Event>) {
+fn hold(
+  edit reader: Reader,
+  pause: Pause,
+  lead: Int,
+  seen_at: MonotonicTime,
+  edit log: List<Event>,
+) {
   proved require reader.allowance.allows(pause)
 
-  match brakes.pause(edit reader, pause) {
+  match brakes.pause(edit reader, pause, seen_at + stale_after) {
     :paused => log.push(events.about(reader, :paused(lead)))
     :gone => {}  // The next look reports it.
+    :too_late => {}
     :refused => {
       reader.refuses_signals = true
       log.push(events.about(reader, :refused_signal))
@@ -72,8 +82,8 @@ fn hold(edit reader: Reader, pause: Pause, lead: Int, edit log: List<Event>) {
   }
 }
 
-// Pauses and resumes readers, going by where they were at the latest look.
-pub fn pace(edit readers: [Reader], policy: Policy, edit log: List<Event>) {
+// Pauses and resumes readers, going by where they were at the look that ended at `seen_at`.
+pub fn pace(edit readers: [Reader], policy: Policy, seen_at: MonotonicTime, edit log: List<Event>) {
   // The rearmost reader in a group is never left paused, and nor is one that's in no group.
   claim if succeeds {
     every reader in readers {
@@ -82,7 +92,7 @@ pub fn pace(edit readers: [Reader], policy: Policy, edit log: List<Event>) {
   }
 
   // Nor is it stopped even for a moment. Only a running reader that's too far ahead is.
-  claim before brakes.pause(reader, _) {
+  claim before brakes.pause(reader, _, _) {
     is_ahead(reader, old readers, policy.lead)
       and reader.condition is :running
       and any earlier in old readers { reader.is_seen_as(earlier) }
@@ -97,7 +107,7 @@ pub fn pace(edit readers: [Reader], policy: Policy, edit log: List<Event>) {
     lead = lead_of(readers[at], readers)
     match order_for(readers[at], lead, policy, Clock.monotonic()) {
       :carry_on => {}
-      :pause(pause) => hold(edit readers[at], pause, lead, edit log)
+      :pause(pause) => hold(edit readers[at], pause, lead, seen_at, edit log)
       :resume(why) => release(edit readers[at], why, edit log)
     }
   }

@@ -28,10 +28,10 @@ fn group_at(offsets: [Offset]) -> List<Reader> {
 }
 
 // Paces once, and returns the signals that were sent.
-fn signals(edit readers: [Reader]) -> List<(Int, SignalKind)> {
+fn signals(edit readers: [Reader], look_age: Duration = 0s) -> List<(Int, SignalKind)> {
   var log = List<Event>()
   earlier = Process.sent_signals.size
-  pace(edit readers, tuning, edit log)
+  pace(edit readers, tuning, Clock.monotonic() - look_age, edit log)
   Process.sent_signals[earlier..].map(sent => (sent.pid, sent.what))
 }
 
@@ -90,4 +90,30 @@ test "nobody is paused without a guard" {
   Guard.cover.answer_next(each(:lost, :timed_out, :canceled))
   expect signals(edit readers) fails brakes.Failure.guard_lost
   expect Process.sent_signals.is_empty()
+}
+
+test "an old look can end a pause, but can't begin one" {
+  var readers = group_at([100, 5000])
+  expect signals(edit readers, look_age: 250ms) == [] and Guard.uncover.calls.size == 1
+  expect signals(edit readers, look_age: 240ms) == [(11, :stop)]
+  readers[0].move_to(5000)
+  expect signals(edit readers, look_age: 1h) == [(11, :cont)]
+}
+
+shared type SlowGuard { delay_ms: Size }
+
+SlowGuard is Guard {
+  fn uncover(self, _process: ProcessId) -> Guard.uncover { :uncovered }
+
+  fn cover(self, _process: ProcessId, _until: MonotonicTime) -> Guard.cover {
+    Sim.delay(@delay_ms)
+    :covered
+  }
+}
+
+test "nobody is stopped if telling the guard outlasts the look, or the pause itself" {
+  (delay_ms, max_pause, stops) = each((300, 500ms, 0), (100, 100ms, 0), (100, 500ms, 1))
+  var readers = group_at([100, 5000])
+  readers[1].allowance = allowances.Allowance.new(total: 1h, max_pause: max_pause)
+  with Guard = SlowGuard { delay_ms } { expect signals(edit readers).size == stops }
 }

@@ -4,11 +4,10 @@ import tasks
 import ./events { Event }
 import ./fleet { Fleet }
 import ./lookout { Lookout }
+import ./pacing
 import ./policy { Policy }
-import ./readers { ProcessId }
+import ./readers { ProcessId, Sighting }
 import ./report { FileNames }
-
-const stale_after = 250ms
 
 pub data Plan {
   files: FileNames,
@@ -56,17 +55,19 @@ fn Session.is_done(self) -> Bool {
 }
 
 // If this program was frozen during a look, the readers have moved on, and the one that was leading
-// may now be the rearmost.
-fn fresh<T>(look: fn() -> T fails io.Error) -> T {
+// may now be the rearmost. This also returns when the look ended, so that a later freeze shows.
+fn fresh<T>(look: fn() -> T fails io.Error) -> (T, MonotonicTime) {
   start = Clock.monotonic()
   seen = look()
-  if Clock.monotonic() - start < stale_after { seen } else { look() }
+  end = Clock.monotonic()
+  if end - start < pacing.stale_after { (seen, end) } else { (look(), Clock.monotonic()) }
 }
 
 fn Session.keep_pacing(edit self) {
   var next_status = @started + @plan.status_every
   loop {
-    @fleet.step(fresh(() => @lookout.look()), edit @log)
+    (sightings, seen_at) = fresh(() => @lookout.look())
+    @fleet.step(sightings, seen_at, edit @log)
     @print_log()
     if @plan.until_done and @is_done() { return }
 
@@ -87,8 +88,16 @@ pub fn run(plan: Plan) {
   claim Fleet.release_all called
 
   // If the operator listed some processes, no other is ever paced.
-  claim before Fleet.step(_, sightings, _) {
+  claim before Fleet.step(_, sightings, _, _) {
     every process, _ in sightings { plan.only.is_empty() or plan.only.has(process) }
+  }
+
+  // Each step follows the operator's policy, and acts on the latest fresh look.
+  claim before Fleet.step(stepping, sightings, seen_at, _) {
+    stepping.policy == plan.policy
+      and last fresh<Map<ProcessId, Sighting>> returned look
+      and identical(look.0, sightings)
+      and look.1 == seen_at
   }
 
   // Starting either of these afresh would give every reader a new allowance.
@@ -118,7 +127,7 @@ pub fn run(plan: Plan) {
 test "a look that was interrupted for long is taken again, just once" {
   (delay, expected) = each((0s, 1), (1s, 2))
   var looks = 0
-  latest = fresh(() => {
+  (latest, _) = fresh(() => {
     _ = tasks.sleep(delay)
     looks += 1
     looks

@@ -1,0 +1,91 @@
+// These tests run a whole session on a fake /proc. Process 11 starts far ahead of process 10, which
+// is faster, and overtakes it after 4 seconds.
+import sim
+import system { FakeDisk, FakeStdout }
+import unix { FakeProcess, FileControl, FileInfo, Process, ProcessControl, SignalKind }
+import ./brakes { Guard }
+import ./machine { FakeGuard }
+
+with Fs, Disk, FileInfo, FileControl = FakeDisk.new(),
+  Process, ProcessControl = FakeProcess { live_pids: [10, 11] },
+  Guard = FakeGuard.new(),
+  Stdout = FakeStdout.new()
+
+// Moves the readers on whenever it's read. It can freeze the session just before one reading.
+shared type WorldClock {
+  start: MonotonicTime,
+  freeze_at: Int?,
+  readings: Int = 0,
+  frozen_for: Duration = 0s,
+}
+
+WorldClock is Clock {
+  forward now, monotonic_micros
+
+  fn monotonic(edit self) -> MonotonicTime {
+    if @freeze_at == @readings {
+      @frozen_for = 10s
+      Process.sent_signals.clear()
+    }
+
+    @readings += 1
+    time = Clock.monotonic() + @frozen_for
+    elapsed = (time - @start).ms()
+    for (pid, offset) in [(10, 3 * elapsed), (11, 4000 + 2 * elapsed)] {
+      Fs.write_file("/proc/{pid}/fdinfo/3", "pos:\t{offset}\nflags:\t0\n")
+    }
+
+    time
+  }
+}
+
+// Returns whether the session ended well.
+fn pace_for(time: Duration, freeze_at: Int? = none) -> Bool {
+  machine.put("/strip", "pixels")
+  for pid in [10, 11] {
+    machine.run(pid)
+    machine.open(pid, 3, "/strip")
+  }
+
+  plan = Plan {
+    files: Map.of_pairs([(machine.id_of("/strip"), "strip")]),
+    only: [],
+    policy: Policy { lead: 1000 },
+    interval: 100ms,
+    status_every: 1h,
+    until_done: false,
+  }
+
+  with Clock = WorldClock { start: Clock.monotonic(), freeze_at } {
+    (ended_well, _) = tasks.race(
+      () => {
+        run(plan) catch _ { return false }
+        true
+      },
+      () => tasks.sleep(time),
+    )
+
+    ended_well
+  }
+}
+
+// Those since the freeze, if there was one.
+fn signals_to(pid: Int) -> List<SignalKind> {
+  Process.sent_signals.filter(sent => sent.pid == pid).map(sent => sent.what)
+}
+
+test "a pause ends on time between two looks, and the last one ends with the session" {
+  sim.set_max_delay(0ms)  // This checks a deadline to the millisecond.
+  expect pace_for(1200ms)
+  expect signals_to(10) == [] and signals_to(11) == [:stop, :cont, :stop, :cont]
+  expect Stdout.out.contains("resumes after 0.475s: time is up")
+}
+
+// The first pause comes after about 70 readings of the clock. A freeze just as a pause ends is
+// charged to the reader, whose speed then seems too high, so pacing may take a few seconds to start
+// again.
+test "wherever the session is frozen, it doesn't then pause the reader that was overtaken" {
+  expect pace_for(5s, freeze_at: each(0..100))
+  expect not signals_to(11).has(:stop) and signals_to(10).has(:stop)
+  expect not Stdout.out.contains("stalled")
+}
