@@ -34,12 +34,18 @@ pub fn pause(edit reader: Reader, planned: Pause, deadline: MonotonicTime) -> Ou
   proved require reader.allowance.allows(planned)
 
   // Only this reader is stopped, and only once the guard has been told when to continue it.
-  claim before ProcessControl.signal_exact(pid, start_time, _) {
-    ProcessId { pid, start_time } == old reader.process
+  claim before ProcessControl.signal_exact(pid, start_time, signal) {
+    signal is :stop
+      and Guard.uncover never called
+      and ProcessId { pid, start_time } == old reader.process
       and cover(old reader.process, planned.until) returned _
   }
 
-  // A stop that was delivered is always on the reader's account.
+  // A stop that was delivered stays with the guard, and is always on the reader's account.
+  claim before Guard.uncover(process) {
+    process == old reader.process and ProcessControl.signal_exact never returned :done
+  }
+
   claim if ProcessControl.signal_exact returned :done { reader.allowance.pause == planned }
 
   process = reader.process
@@ -63,12 +69,25 @@ pub fn pause(edit reader: Reader, planned: Pause, deadline: MonotonicTime) -> Ou
   }
 }
 
+// Whether a signal has been delivered, or has found that the process is gone.
+spec fn was_continued() -> Bool {
+  ProcessControl.signal_exact returned :done
+    or ProcessControl.signal_exact returned :failed(:missing)
+}
+
 // Continues a paused reader, and returns how long it was held. If it's known to have been running
 // by `ran_by`, it's only charged up to then.
 pub fn resume(edit reader: Reader, ran_by: MonotonicTime? = none) -> Duration {
   require reader.is_paused()
   claim if succeeds { not reader.is_paused() }
   claim ProcessControl.signal_exact(reader.process.pid, reader.process.start_time, :cont) called
+  claim before ProcessControl.signal_exact(pid, start_time, signal) {
+    signal is :cont and ProcessId { pid, start_time } == old reader.process
+  }
+
+  // Neither this program nor the guard forgets a pause until the reader has been continued.
+  claim reader.is_paused() or was_continued()
+  claim before Guard.uncover(process) { process == old reader.process and was_continued() }
 
   process = reader.process
   if ProcessControl.signal_exact(process.pid, process.start_time, :cont) is :failed(cause)

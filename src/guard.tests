@@ -45,3 +45,18 @@ test "everyone is woken when the pipe closes, even in the middle of a message" {
   Stdin.after(2s, last_words)
   expect serve() == exit_code and woken() == [10, 11]
 }
+
+test "one that was woken on time is woken again at the end, since its stop may have come late" {
+  send_after(0s, cover(10, 100ms))
+  Stdin.after(1s, "")
+  expect serve() == 0 and woken() == [10, 10]
+}
+
+test "messages are understood however the pipe cuts them up" {
+  messages = [cover(10, 1h), cover(11, 1h), :uncover(10, 0)]
+  lines = messages.map(message => "{json.encode(message)}\n").join("")
+  cut = each(1..lines.size)
+  Stdin.after(0s, lines.bytes[..cut])
+  Stdin.after(1s, lines.bytes[cut..])
+  expect serve() == 0 and woken() == [11]
+}

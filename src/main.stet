@@ -18,8 +18,11 @@ import ./report { FileNames }
 import ./scans { FileId }
 import ./session { Plan }
 
-// Every signal that the program sends goes through one of these.
+// Every signal that the program sends comes from pacing, a release or the guard. Apart from the
+// guard, only the brakes send them, and only the brakes talk to the guard.
 claim never uses ProcessControl except [pacing.pace, brakes.resume, guard.serve]
+claim never uses ProcessControl except [brakes.pause, brakes.resume, guard.serve]
+claim never uses Guard except [brakes.pause, brakes.resume]
 
 // There's one session, and it does what the command line says.
 claim before session.run(plan) {

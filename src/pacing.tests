@@ -85,6 +85,18 @@ test "a process that may not be signaled isn't tried again" {
   expect signals(edit readers) == [] and not readers[1].is_paused()
 }
 
+test "a reader that can't be continued is left with the guard, unless it's gone" {
+  var readers = group_at([100, 5000])
+  expect signals(edit readers) == [(11, :stop)]
+  readers[0].move_to(5000)
+  ProcessControl.signal_exact.answer_next(:failed(:denied))
+  expect signals(edit readers) fails brakes.Failure.cannot_resume(11)
+  expect readers[1].is_paused() and Guard.uncover never called
+
+  ProcessControl.signal_exact.answer_next(:failed(:missing))
+  expect signals(edit readers) == [] and not readers[1].is_paused()
+}
+
 test "nobody is paused without a guard" {
   var readers = group_at([100, 5000])
   Guard.cover.answer_next(each(:lost, :timed_out, :canceled))

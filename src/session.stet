@@ -84,8 +84,9 @@ fn Session.keep_pacing(edit self) {
 
 // Paces readers until they're done or this task is canceled.
 pub fn run(plan: Plan) {
-  // However pacing ends, the readers are released.
+  // However pacing ends, the readers are released, and nobody is paused after that.
   claim Fleet.release_all called
+  claim before Fleet.step { Fleet.release_all never called }
 
   // If the operator listed some processes, no other is ever paced.
   claim before Fleet.step(_, sightings, _, _) {
