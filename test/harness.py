@@ -78,10 +78,10 @@ class Detector:
 
 
 class Convoy:
-    def __init__(self, arguments, **streams):
+    def __init__(self, arguments, **options):
         with open("report", "wb") as report:
             command = [os.environ["PROGRAM"], *arguments.split()]
-            self.process = subprocess.Popen(command, **{"stdout": report, **streams})
+            self.process = subprocess.Popen(command, **{"stdout": report, **options})
         _started.append(self.process)
 
     def report(self):

@@ -7,14 +7,15 @@ import time
 
 from harness import Convoy, Detector, is_stopped, scenario, sparse_file, wait_until
 
+REQUESTS_TO_STOP = [signal.SIGINT, signal.SIGTERM, signal.SIGHUP, signal.SIGQUIT]
 sparse_file("strip")
 
 
-def hold_a_leader(max_pause, **streams):
+def hold_a_leader(max_pause, **options):
     """Returns once a leader is paused, so far ahead that the rear won't catch up."""
     rear, leader = Detector("crop", "strip", 100), Detector("cloud", "strip", 100)
     leader.jump_ahead()
-    convoy = Convoy(f"strip --allowance 1h --max-pause {max_pause}", **streams)
+    convoy = Convoy(f"strip --allowance 1h --max-pause {max_pause}", **options)
     wait_until(lambda: is_stopped(leader.pid), "a pause")
     return convoy, rear, leader
 
@@ -33,7 +34,7 @@ def has_ended(pid):
         return True
 
 
-for request in [signal.SIGINT, signal.SIGTERM, signal.SIGHUP]:
+for request in REQUESTS_TO_STOP:
 
     @scenario
     def a_request_to_stop_releases_the_leader_and_prints_the_totals():
@@ -54,11 +55,33 @@ def the_guard_releases_the_leader_when_convoy_is_killed_and_then_ends():
 
 
 @scenario
+def the_guard_outlasts_requests_to_stop_and_a_kill_of_convoys_whole_job():
+    convoy, _, leader = hold_a_leader("1h", start_new_session=True)
+    for request in REQUESTS_TO_STOP:
+        os.kill(guard_of(convoy), request)
+    os.killpg(convoy.process.pid, signal.SIGKILL)
+    wait_until(lambda: not is_stopped(leader.pid), "the guard")
+
+
+@scenario
+def the_guard_forgets_a_pause_that_has_ended():
+    convoy, rear, leader = hold_a_leader("1h")
+    guard = guard_of(convoy)
+    rear.process.kill()
+    convoy.wait_for(f"{leader.label} resumes")
+    leader.process.send_signal(signal.SIGSTOP)
+    wait_until(lambda: is_stopped(leader.pid), "the stop")
+    convoy.stop()
+    wait_until(lambda: has_ended(guard), "the guard")
+    assert is_stopped(leader.pid)
+
+
+@scenario
 def the_guard_ends_the_pause_on_time_when_convoy_is_frozen():
     convoy, _, leader = hold_a_leader("1s")
     convoy.process.send_signal(signal.SIGSTOP)
     time.sleep(3)
-    assert not is_stopped(leader.pid) and 0.5 < leader.held < 1.5, leader.held
+    assert not is_stopped(leader.pid) and 0.5 < leader.held < 1.2, leader.held
     convoy.process.send_signal(signal.SIGCONT)
     convoy.wait_for("resumes after 1.000s: time is up")
 
