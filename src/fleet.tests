@@ -186,6 +186,15 @@ test "a pause that the guard ended isn't charged for the time that this program 
   expect world.fleet.readers[1].allowance.spent == tuning.max_pause
 }
 
+test "a pause that nobody ended is charged in full, so the reader isn't held again" {
+  var world = world_of([4, 7])
+  while world.programs[1].stopped_for is none { world.run(interval) }
+  _ = tasks.sleep(1m)  // The guard is frozen too.
+  world.step()
+  allowance = world.fleet.readers[1].allowance
+  expect allowance.spent == 1m and allowance.is_used_up()
+}
+
 test "the totals are what the programs went through, even after one exits" {
   var world = world_of([4, 5, 6])
   world.run(5s)

@@ -93,6 +93,17 @@ test "a short slow spell is put up with" {
   expect field.run(10s) == [1, 1] and field.departures().is_empty()
 }
 
+test "time at speed pays off as much time spent slow, and a new group forgives the rest" {
+  var field = field_of([Mover {}])
+  _ = field.run(1s)
+  field.readers[0].note_pace(is_slow: true, elapsed: 2s)
+  _ = field.run(500ms)
+  expect field.readers[0].slow_for == 1500ms
+
+  field.readers[0].leave()
+  expect field.run(100ms) == [2] and field.readers[0].slow_for == 0s
+}
+
 test "a leader that gets out of reach leaves, just once" {
   var field = field_of([Mover {}, Mover { step: 150 }])
   expect field.run(10s) == [1, 1]

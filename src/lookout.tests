@@ -37,6 +37,24 @@ test "readers of the file are found under any name, but not of a copy, and not w
   expect lookout.offsets() == [(10, [100]), (11, [200])]
 }
 
+test "a file with the same inode on another device isn't the watched one" {
+  strip = watch().files[0]
+  var lookout = Lookout.new([FileId { ..strip, device: strip.device + 1 }], only: [])
+  run(10)
+  open(10, 3, "/strip")
+  lookout.finish_search()
+  expect lookout.offsets() == []
+}
+
+test "running out of descriptors isn't taken for a reader's closing its file" {
+  var lookout = watch()
+  run(10)
+  open(10, 3, "/strip")
+  lookout.finish_search()
+  Fs.read.answer_next(:failed(:too_many))
+  expect lookout.look() fails io.Error { reason: :too_many, .. }
+}
+
 test "only the listed processes are looked at, and a hidden one is passed over" {
   var lookout = watch(only: [10, 11, 99].map(pid => ProcessId { pid, start_time: 5 }))
   for pid in [10, 11, 12] {
@@ -120,7 +138,7 @@ test "a shell's foreground job is told from a script's child and a stopped proce
   run(10, foreground: 70)
   run(11, parent: 10, foreground: 70)
   run(12, foreground: 99)
-  run(13, state: "T")
+  run(13, state: each("T", "t"))  // By a signal, or by a debugger.
   for pid in 10..=13 { open(pid, 3, "/strip") }
   lookout.finish_search()
   expect lookout.look()
@@ -146,4 +164,17 @@ test "each thread's reads are measured, if the kernel counts them" {
   counters = sightings.get(ProcessId { pid: 10, start_time: 5 })?.counters else panic("it has some")
   expect counters.map((thread, reads) => (thread, reads.requested)) == [(10, 10), (11, 11)]
   expect sightings.get(ProcessId { pid: 20, start_time: 5 }) is some(seen) and seen.counters is none
+}
+
+test "a process's reads are measured once more after it closes the file, and then no longer" {
+  var lookout = watch()
+  run(10)
+  open(10, 3, "/strip")
+  io.make_folders("/proc/10/task/10")
+  put("/proc/10/task/10/io", "rchar: 8\nread_bytes: 4\n")
+  lookout.finish_search()
+  io.remove("/proc/10/fdinfo/3")
+  for is_measured in [true, false] {
+    expect lookout.look().map((_, seen) => seen.counters is not none) == [is_measured]
+  }
 }

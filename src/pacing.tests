@@ -18,6 +18,8 @@ fn Reader.move_to(edit self, offset: Offset, condition: Condition = :running) {
 
 // One group, whose pids count up from 10.
 fn group_at(offsets: [Offset]) -> List<Reader> {
+  require not offsets.has(0)  // A reader has to have moved to be scanning.
+
   List.filled_by(offsets.size, at => {
     var reader = Reader.new(ProcessId { pid: 10 + at, start_time: 0 }, tuning, Clock.monotonic())
     reader.move_to(0)

@@ -78,6 +78,9 @@ test "a pause ends on time between two looks, and the last one ends with the ses
   sim.set_max_delay(0ms)  // This checks a deadline to the millisecond.
   expect pace_for(1200ms)
   expect signals_to(10) == [] and signals_to(11) == [:stop, :cont, :stop, :cont]
+
+  // It's found after the first look, seen at the next, and measured over the three after it moves.
+  expect Stdout.out.contains("0.500s  p11[11] is paused")
   expect Stdout.out.contains("resumes after 0.475s: time is up")
 }
 
