@@ -9,6 +9,7 @@ import sockets
 import unix { ProcessControl }
 import ./allowances
 import ./brakes { Guard }
+import ./fleet { Fleet }
 import ./guard
 import ./lookout
 import ./pacing
@@ -18,11 +19,14 @@ import ./report { FileNames }
 import ./scans { FileId }
 import ./session { Plan }
 
-// Every signal that the program sends comes from pacing, a release or the guard. Apart from the
-// guard, only the brakes send them, and only the brakes talk to the guard.
-claim never uses ProcessControl except [pacing.pace, brakes.resume, guard.serve]
+// Apart from the guard, only the brakes send signals, and only they talk to the guard.
 claim never uses ProcessControl except [brakes.pause, brakes.resume, guard.serve]
 claim never uses Guard except [brakes.pause, brakes.resume]
+
+// Every stop comes by this one route, so the claims of all four functions apply to it.
+claim never uses brakes.pause except [pacing.pace]
+claim never uses pacing.pace except [Fleet.step]
+claim never uses Fleet.step except [session.run]
 
 // There's one session, and it does what the command line says.
 claim before session.run(plan) {
