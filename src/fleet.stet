@@ -175,7 +175,7 @@ pub fn Fleet.step(
   // A reader that has sought backward, stalled or changed files ends the step in no group.
   claim if succeeds {
     every earlier in old @readers {
-      if has_broken_off(earlier, sightings, @last_step, @policy) {
+      if has_broken_off(earlier, sightings, now, @policy) {
         every reader in @readers { reader.process != earlier.process or reader.group is none }
       }
     }
