@@ -12,6 +12,7 @@
 4. Only readers of the very same file are grouped.
 5. Nobody is left paused, even if this program is killed or frozen.
 6. A reader is only paused for being too far ahead of its own group.
+7. If the operator lists processes, no other is paused.
 
 ## Other rules that a user would notice
 - A reader is a process. If it has several descriptors on watched files, the first to move is followed until it's closed, goes backward or stalls, or the reader changes files. One that leaves it open, and goes on to an unwatched file or to a second descriptor on the same file, leaves as stalled.
