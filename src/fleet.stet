@@ -75,11 +75,19 @@ fn Fleet.add_new(edit self, sightings: Map<ProcessId, Sighting>, now: MonotonicT
 
 fn observe(
   edit reader: Reader,
-  sighting: Sighting,
+  sightings: Map<ProcessId, Sighting>,
   now: MonotonicTime,
   policy: Policy,
   edit log: List<Event>,
 ) {
+  claim reader.continues(old reader)
+  claim if succeeds { reader.agrees_with(sightings) }
+  claim if succeeds and reader.tracker.scan is not none {
+    not has_broken_off(old reader, sightings, now, policy)
+  }
+
+  sighting = sightings.get(reader.process) else panic("the others were dropped")
+
   // If this program was held up past the end of a pause, and finds the reader running, then the
   // guard has continued it. The time since then wasn't a delay.
   if reader.allowance.pause is some(pause) and sighting.condition is not :stopped {
@@ -123,10 +131,7 @@ fn observe_all(
     }
   }
 
-  for edit reader in readers {
-    sighting = sightings.get(reader.process) else panic("the others were dropped")
-    observe(edit reader, sighting, now, policy, edit log)
-  }
+  for edit reader in readers { observe(edit reader, sightings, now, policy, edit log) }
 }
 
 // Whether a look found a process running, and another one more than `lead` behind it in the same
