@@ -31,6 +31,7 @@ data Program {
   descriptor: Int = 3,
   offset: Int = 0,
   left_open: List<Cursor> = [],  // on files that it has moved on from
+  parent: Size? = none,          // whose descriptor it has inherited, and doesn't use
   start_time: Int = 0,
   stopped_for: Duration? = none,
   held: Duration = 0s,
@@ -74,6 +75,10 @@ fn World.sightings(self) -> Map<ProcessId, Sighting> {
   for at, program in @programs {
     var sighting = Sighting { name: "p{at}", cursors: program.left_open }
     if program.stopped_for is not none { sighting.condition = :stopped }
+    if program.parent is some(parent) and @programs[parent].cursor() is some(inherited) {
+      sighting.cursors.push(Cursor { ..inherited, descriptor: 0 })
+    }
+
     if program.cursor() is some(cursor) { sighting.cursors.push(cursor) }
     sightings[ProcessId { pid: 10 + at, start_time: program.start_time }] = sighting
   }
@@ -165,6 +170,15 @@ test "a leader goes on at once when the rear moves to another file and leaves th
   held = world.programs[1].held
   world.run(2s)
   expect world.groups() == [2, 1] and world.programs[1].held == held
+}
+
+test "the rearmost reader isn't paused for a descriptor that it inherited from the leader" {
+  var world = world_of([4, 4, 4])
+  for at, edit program in world.programs { program.offset = 3000 * at }
+  world.programs[0].parent = 2
+  world.run(2s)
+  expect world.groups() == [1, 1, 1] and world.programs[0].held == 0s
+  expect world.programs[1].held > 0s
 }
 
 test "a group splits in two when half of it slows down, and each half is paced" {
