@@ -98,7 +98,7 @@ fn observe(
   }
 
   former_group = reader.group
-  ending = reader.observe(sighting, now, policy.stall) else return
+  ending = reader.observe(sighting, now, policy) else return
   if former_group is some(group) { log.push(events.about(reader, :left(group, :broke(ending)))) }
 }
 
@@ -111,7 +111,7 @@ spec fn has_broken_off(
 ) -> Bool {
   reader.tracker.scan is not none
     and sightings.get(reader.process) is some(seen)
-    and not reader.goes_on(seen, now, policy.stall)
+    and not reader.goes_on(seen, now, policy)
 }
 
 fn observe_all(

@@ -61,13 +61,17 @@ fn Program.cursor(self) -> Cursor? {
   Cursor { descriptor: @descriptor, file: (try @file).id, offset: @offset }
 }
 
-// Starts to read the other file, and doesn't close this one.
-fn Program.move_on(edit self) {
+// Starts to read a file through a new descriptor, and doesn't close the old one.
+fn Program.also_open(edit self, file: File) {
   @left_open.push(@cursor() else return)
-  @file = if @file == File.strip { File.other } else { File.strip }
+  @file = file
   @descriptor += 1
   @offset = 1
   @has_broken_scan = true
+}
+
+fn Program.move_on(edit self) {
+  @also_open(if @file == File.strip { :other } else { :strip })
 }
 
 fn World.sightings(self) -> Map<ProcessId, Sighting> {
@@ -225,7 +229,16 @@ test "the totals are what the programs went through, even after one exits" {
 
 type Who = Int where 0 <= it < 4
 type Speed = Int where 0 <= it <= 9
-type Mishap = set_speed(Speed) | seek_back | skip_ahead | open(File?) | move_on | restart
+
+type Mishap =
+  | set_speed(Speed)
+  | seek_back
+  | skip_ahead
+  | open(File?)
+  | move_on
+  | start_over
+  | restart
+
 type Mishaps = List<(Who, Mishap)> where it.size <= 24
 
 test "the rules hold whatever the programs do" (mishaps: Mishaps) {
@@ -248,6 +261,9 @@ test "the rules hold whatever the programs do" (mishaps: Mishaps) {
         program.has_broken_scan = true
       }
       :move_on => program.move_on()
+      :start_over => if program.file is some(file) and program.offset - 1 > tuning.lead {
+        program.also_open(file)
+      }
       :restart => program = Program { speed: program.speed, start_time: program.start_time + 1 }
     }
 

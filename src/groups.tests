@@ -32,7 +32,7 @@ fn Field.run(edit self, time: Duration) -> List<Int> {
     for at, edit mover in @movers {
       mover.offset += mover.step
       cursor = Cursor { descriptor: 3, file: mover.file, offset: mover.offset }
-      _ = @readers[at].observe(Sighting { name: "r", cursors: [cursor] }, @now, tuning.stall)
+      _ = @readers[at].observe(Sighting { name: "r", cursors: [cursor] }, @now, @policy)
     }
 
     regroup(edit @readers, edit @founded, @policy, 100ms, edit @log)

@@ -13,7 +13,10 @@ with Guard = FakeGuard.new(), Process, ProcessControl = FakeProcess { live_pids:
 
 fn Reader.move_to(edit self, offset: Offset, condition: Condition = :running) {
   cursors: List<Cursor> = [Cursor { descriptor: 3, file: strip, offset }]
-  _ = @observe(Sighting { name: "r", condition, cursors }, Clock.monotonic(), stall: 1h)
+  _ = @observe(Sighting { name: "r", condition, cursors }, Clock.monotonic(), Policy {
+    ..tuning,
+    stall: 1h,
+  })
 }
 
 // One group, whose pids count up from 10.

@@ -84,8 +84,8 @@ pub spec fn Reader.agrees_with(self, sightings: Map<ProcessId, Sighting>) -> Boo
 }
 
 // Whether a look at `now` finds no backward seek, stall or change of file.
-pub spec fn Reader.goes_on(self, sighting: Sighting, now: MonotonicTime, stall: Duration) -> Bool {
-  @tracker.goes_on(sighting.cursors, @running_time(now), stall)
+pub spec fn Reader.goes_on(self, sighting: Sighting, now: MonotonicTime, policy: Policy) -> Bool {
+  @tracker.goes_on(sighting.cursors, @running_time(now), policy)
 }
 
 // How long it has been free to run since the last look.
@@ -94,15 +94,10 @@ fn Reader.running_time(self, now: MonotonicTime) -> Duration {
 }
 
 // Takes in a new look. If the reader's scan has ended, it leaves its group, and this says why.
-pub fn Reader.observe(
-  edit self,
-  sighting: Sighting,
-  now: MonotonicTime,
-  stall: Duration,
-) -> Break? {
+pub fn Reader.observe(edit self, sighting: Sighting, now: MonotonicTime, policy: Policy) -> Break? {
   // It only keeps its group if it hasn't sought backward, stalled or changed files.
   claim if @group is not none {
-    @group == old @group and (old self).goes_on(sighting, now, stall)
+    @group == old @group and (old self).goes_on(sighting, now, policy)
   }
 
   // Nothing that a reader does wins back any of its allowance.
@@ -115,7 +110,7 @@ pub fn Reader.observe(
   @last_look = now
   @held_at_last_look = @allowance.held(now)
 
-  ending = @tracker.follow(sighting.cursors, ran, stall)
+  ending = @tracker.follow(sighting.cursors, ran, policy)
   if ending is not none { @group = none }
   if @tracker.scan is not none { @has_scanned = true }
   ending

@@ -40,7 +40,7 @@ fn reader(pid: Pid, speed: Size, group: GroupId?) -> Reader {
   var reader = Reader.new(ProcessId { pid, start_time: 0 }, Policy {}, start)
   for second in 0..=2 {
     cursors: List<Cursor> = [Cursor { descriptor: 3, file: strip, offset: speed * second }]
-    _ = reader.observe(Sighting { name: "r", cursors }, start + second * 1s, stall: 1h)
+    _ = reader.observe(Sighting { name: "r", cursors }, start + second * 1s, Policy {})
   }
 
   if group is some(joined) { reader.join(joined) }

@@ -1,4 +1,5 @@
 // Follows one process's file offsets from look to look, to tell where it's reading and how fast.
+import ./policy { Policy }
 
 // Names a file whatever path or link it was opened by.
 pub data FileId { device: Int, inode: Int }
@@ -95,33 +96,42 @@ pub fn Tracker.new() -> Tracker { Tracker {} }
 pub fn Tracker.has_file_open(self) -> Bool { not @last_seen.is_empty() }
 
 // Whether `cursors` show that the scan has gone on, with no backward seek, stall or change of file.
-pub spec fn Tracker.goes_on(self, cursors: [Cursor], ran: Duration, stall: Duration) -> Bool {
+pub spec fn Tracker.goes_on(self, cursors: [Cursor], ran: Duration, policy: Policy) -> Bool {
   @scan is some(scan) and any cursor in cursors {
     cursor.descriptor == scan.cursor.descriptor
       and cursor.file == scan.cursor.file
+      and @reads_nothing_behind(cursor, policy.lead, cursors)
       and (cursor.offset > scan.cursor.offset
         or (cursor.offset == scan.cursor.offset
-          and scan.idle + ran < stall
+          and scan.idle + ran < policy.stall
           and @touches_no_file_but(cursor.file, cursors)))
   }
 }
 
-// Whether each descriptor on another file is where it was, or is new and hasn't been read yet.
+// Whether a descriptor is where it was, or is new and hasn't been read yet.
+spec fn Tracker.is_untouched(self, cursor: Cursor) -> Bool {
+  @last_seen.has(cursor)
+    or (cursor.offset == 0 and every then in @last_seen {
+      then.descriptor != cursor.descriptor or then.file != cursor.file
+    })
+}
+
 spec fn Tracker.touches_no_file_but(self, file: FileId, cursors: [Cursor]) -> Bool {
+  every cursor in cursors { cursor.file == file or @is_untouched(cursor) }
+}
+
+// Whether no descriptor on the same file is in use more than `margin` behind `place`.
+spec fn Tracker.reads_nothing_behind(self, place: Cursor, margin: Int, cursors: [Cursor]) -> Bool {
   every cursor in cursors {
-    cursor.file == file
-      or @last_seen.has(cursor)
-      or (cursor.offset == 0 and every then in @last_seen {
-        then.descriptor != cursor.descriptor or then.file != cursor.file
-      })
+    cursor.file != place.file or place.offset - cursor.offset <= margin or @is_untouched(cursor)
   }
 }
 
 // Takes in a new look. `ran` is how long the process was free to run since the last one.
-pub fn Tracker.follow(edit self, cursors: [Cursor], ran: Duration, stall: Duration) -> Break? {
+pub fn Tracker.follow(edit self, cursors: [Cursor], ran: Duration, policy: Policy) -> Break? {
   claim (result is not none) == (old @scan is not none and @scan is none)
   claim if old @scan is some(before) and @scan is some(after) {
-    (old self).goes_on(cursors, ran, stall) and after.cursor.file == before.cursor.file
+    (old self).goes_on(cursors, ran, policy) and after.cursor.file == before.cursor.file
   }
 
   // Standing still adds up from look to look.
@@ -134,7 +144,7 @@ pub fn Tracker.follow(edit self, cursors: [Cursor], ran: Duration, stall: Durati
 
   before = replace(edit @last_seen, copy cursors)
   if edit @scan is some(scan) {
-    ending = try scan.advance(before, cursors, ran, stall)
+    ending = try scan.advance(before, cursors, ran, policy.stall)
     @scan = none
     return ending
   }

@@ -1,11 +1,12 @@
 const strip = FileId { device: 1, inode: 7 }
 const twin_on_other_disk = FileId { device: 2, inode: 7 }
+const tuning = Policy { stall: 1s }
 
 fn at(offset: Offset, file: FileId = strip, descriptor: Int = 3) -> Cursor {
   Cursor { descriptor, file, offset }
 }
 
-fn Tracker.look(edit self, cursors: [Cursor]) -> Break? { @follow(cursors, 125ms, stall: 1s) }
+fn Tracker.look(edit self, cursors: [Cursor]) -> Break? { @follow(cursors, 125ms, tuning) }
 
 // Has read 1,000 bytes at each look, up to offset 4,000.
 fn steady() -> Tracker {
@@ -62,7 +63,7 @@ test "a reader stalls after a second of running without moving" {
 
 test "time spent paused is neither a stall nor slowness" {
   var tracker = steady()
-  for _ in 0..100 { expect tracker.follow([at(4000)], 0s, stall: 1s) is none }
+  for _ in 0..100 { expect tracker.follow([at(4000)], 0s, tuning) is none }
   _ = tracker.look([at(5000)])
   expect tracker.speed() == 8000.0
 }
@@ -102,5 +103,5 @@ test "reading the same file through a second descriptor isn't a change of files"
 
 test "a seek to the largest offset doesn't overflow" {
   var tracker = steady()
-  expect tracker.follow([at(Int.max_value())], 1us, stall: 1s) is none
+  expect tracker.follow([at(Int.max_value())], 1us, tuning) is none
 }
