@@ -4,6 +4,8 @@
 - **What is a "delay allowance"?** It's taken to be the total time that one process may be held, over all of its pauses, groups and files. It isn't refilled. Each single pause has a shorter limit of its own.
 - **Which programs may be paused?** Any process that's reading a file that the operator names, unless the operator lists the processes too. Readers of other files are never touched.
 - **When has a reader "changed files", if it keeps the old one open?** When a look finds that its offset there has stood still, and its offset in another watched file has moved. Just opening the other file isn't a change, and nor is moving in both between two looks. So a program that takes slower turns between two watched files leaves its group at each turn. To pace that one, watch only one of them.
+  One that goes on to an unwatched file only leaves when it stalls. Counting those files too would drop a detector whenever it read a side file.
+- **Where is a reader that moves two descriptors in one file?** At the rear one, if they're more than `--lead` apart, so that the rearmost reader isn't paused. The price is that a leader isn't paced if it keeps reading an index through a second descriptor, or has inherited a slower reader's.
 
 ## Rules that must always hold
 1. The rearmost reader in a group is never paused.
@@ -15,7 +17,7 @@
 7. If the operator lists processes, no other is paused.
 
 ## Other rules that a user would notice
-- A reader is a process. If it has several descriptors on watched files, the first to move is followed until it's closed, goes backward or stalls, or the reader changes files. One that leaves it open, and goes on to an unwatched file or to a second descriptor on the same file, leaves as stalled.
+- A reader is a process. If it has several descriptors on watched files, the first to move is followed until it's closed, goes backward or stalls, or the reader changes files. If another descriptor on the same file moves more than `--lead` behind it, that's a backward seek, and that one is followed instead.
 - Only read-only descriptors count, so a program that's writing the file is never paused for it.
 - Files are told apart by device and inode. A hard link is the same file and a copy isn't. Convoy holds each file open, and stays with it if its name is given to another.
 - Processes that share one descriptor, as a wrapper and its child do, are each a reader at the same offset.

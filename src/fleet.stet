@@ -82,9 +82,7 @@ fn observe(
 ) {
   claim reader.continues(old reader)
   claim if succeeds { reader.agrees_with(sightings) }
-  claim if succeeds and reader.tracker.scan is not none {
-    not has_broken_off(old reader, sightings, now, policy)
-  }
+  claim if succeeds and has_broken_off(old reader, sightings, now, policy) { reader.is_newcomer() }
 
   sighting = sightings.get(reader.process) else panic("the others were dropped")
 
@@ -125,9 +123,7 @@ fn observe_all(
   claim if succeeds {
     every at, reader in readers {
       reader.agrees_with(sightings)
-        and if reader.tracker.scan is not none {
-          not has_broken_off((old readers)[at], sightings, now, policy)
-        }
+        and if has_broken_off((old readers)[at], sightings, now, policy) { reader.is_newcomer() }
     }
   }
 

@@ -112,7 +112,9 @@ pub fn regroup(
 ) {
   claim every at, reader in readers {
     earlier = (old readers)[at]
-    reader.is_seen_as(earlier) and reader.allowance == earlier.allowance
+    reader.is_seen_as(earlier)
+      and reader.allowance == earlier.allowance
+      and if earlier.is_newcomer() { reader.group is none }
   }
 
   shed(edit readers, policy, elapsed, edit log)

@@ -76,6 +76,9 @@ pub spec fn Reader.is_seen_as(self, earlier: Reader) -> Bool {
     and identical(@tracker, earlier.tracker)
 }
 
+// Whether it's in no group, and has to have its speed measured before it can join one.
+pub spec fn Reader.is_newcomer(self) -> Bool { @group is none and @speed() is none }
+
 // Whether its condition, file and offset are those that a look found.
 pub spec fn Reader.agrees_with(self, sightings: Map<ProcessId, Sighting>) -> Bool {
   sightings.get(@process) is some(seen)

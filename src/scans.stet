@@ -87,7 +87,7 @@ fn has_moved(cursor: Cursor, before: [Cursor]) -> Bool {
 }
 
 // A process may have several descriptors open. This follows the first that moves forward, until
-// that scan breaks.
+// that scan breaks or another descriptor moves far behind it.
 pub type Tracker { pub readonly scan: Scan? = none, pub readonly last_seen: List<Cursor> = [] }
 
 pub fn Tracker.new() -> Tracker { Tracker {} }
@@ -129,13 +129,16 @@ spec fn Tracker.reads_nothing_behind(self, place: Cursor, margin: Int, cursors: 
 
 // Takes in a new look. `ran` is how long the process was free to run since the last one.
 pub fn Tracker.follow(edit self, cursors: [Cursor], ran: Duration, policy: Policy) -> Break? {
-  claim (result is not none) == (old @scan is not none and @scan is none)
-  claim if old @scan is some(before) and @scan is some(after) {
-    (old self).goes_on(cursors, ran, policy) and after.cursor.file == before.cursor.file
+  claim if old @scan is none { result is none }
+  claim if old @scan is some(before) and result is none {
+    (old self).goes_on(cursors, ran, policy) and @scan?.cursor.file == before.cursor.file
   }
 
+  // After a break, the speed has to be measured again.
+  claim if result is not none and @scan is some(after) { after.speed() is none }
+
   // Standing still adds up from look to look.
-  claim if old @scan is some(before) and @scan is some(after) {
+  claim if old @scan is some(before) and @scan is some(after) and result is none {
     after.idle == if after.cursor.offset == before.cursor.offset { before.idle + ran } else { 0s }
   }
 
@@ -144,9 +147,20 @@ pub fn Tracker.follow(edit self, cursors: [Cursor], ran: Duration, policy: Polic
 
   before = replace(edit @last_seen, copy cursors)
   if edit @scan is some(scan) {
-    ending = try scan.advance(before, cursors, ran, policy.stall)
-    @scan = none
-    return ending
+    if scan.advance(before, cursors, ran, policy.stall) is some(ending) {
+      @scan = none
+      return ending
+    }
+
+    // Threads that take tiles in turn keep passing each other, so a short way back doesn't count.
+    rear = try cursors.first_where(each => {
+      each.file == scan.cursor.file
+        and scan.cursor.offset - each.offset > policy.lead
+        and has_moved(each, before)
+    })
+
+    @scan = Scan { cursor: rear }
+    return :sought_backward
   }
 
   cursor = try cursors.first_where(now => {

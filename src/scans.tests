@@ -101,6 +101,23 @@ test "reading the same file through a second descriptor isn't a change of files"
   expect tracker.look([at(4000), at(64, descriptor: 4)]) is none
 }
 
+test "a descriptor that moves more than the lead behind the scan is followed in its place" {
+  var tracker = steady()
+  (offset, ending, followed) =
+    each((0, none, 3), (2999, some(Break.sought_backward), 4), (3000, none, 3))
+  cursors = [at(4000), at(offset, descriptor: 4)]
+  expect tracker.follow(cursors, 125ms, Policy { lead: 1000 }) == ending
+  expect tracker.scan?.cursor.descriptor == followed
+}
+
+test "a descriptor that was left far behind doesn't break the scan" {
+  var tracker = Tracker.new()
+  for step in 0..9 {
+    cursors = [at(64), at(step * 1000, descriptor: 4)]
+    expect tracker.follow(cursors, 125ms, Policy { lead: 1000 }) is none
+  }
+}
+
 test "a seek to the largest offset doesn't overflow" {
   var tracker = steady()
   expect tracker.follow([at(Int.max_value())], 1us, tuning) is none
