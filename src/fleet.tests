@@ -185,6 +185,15 @@ test "the rearmost reader isn't paused for a descriptor that it inherited from t
   expect world.programs[1].held > 0s
 }
 
+test "a leader that hangs leaves its group, and keeps most of its allowance" {
+  var world = world_of([1, 1])
+  world.programs[1].offset = 7000
+  while world.programs[1].stopped_for is none { world.run(interval) }
+  world.programs[1].speed = 0
+  world.run(2500ms)
+  expect world.groups() == [1, 0] and world.programs[1].held < 1500ms
+}
+
 test "a group splits in two when half of it slows down, and each half is paced" {
   var world = world_of([8, 8, 8, 8], Policy { ..tuning, allowance: 1h })
   world.run(1s)
