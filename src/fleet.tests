@@ -36,6 +36,7 @@ data Program {
   stopped_for: Duration? = none,
   held: Duration = 0s,
   idle: Duration = 0s,
+  still_for: Duration = 0s,       // whether it was idle or stopped
   has_broken_scan: Bool = false,  // since the last look
 }
 
@@ -47,6 +48,7 @@ fn world_of(speeds: [Int], policy: Policy = tuning) -> World {
 }
 
 fn Program.live(edit self, time: Duration) {
+  @still_for = if @speed == 0 or @stopped_for is not none { @still_for + time } else { 0s }
   if edit @stopped_for is some(stopped_for) {
     stopped_for += time
     @held += time
@@ -118,6 +120,9 @@ fn World.check_rules(self) {
     if is_rearmost { expect program.stopped_for is none }
     expect program.held <= @fleet.policy.allowance
     if program.has_broken_scan or program.idle >= tuning.stall { expect numbers[at] == 0 }
+
+    // Pauses can only hide a stall for so long.
+    if program.still_for > 2 * tuning.stall + tuning.max_pause { expect numbers[at] == 0 }
   }
 }
 
@@ -260,6 +265,7 @@ test "the rules hold whatever the programs do" (mishaps: Mishaps) {
       :skip_ahead => {
         program.offset += 3000
         program.idle = 0s
+        program.still_for = 0s
       }
       :seek_back => if program.offset > 0 {
         program.offset -= 1
@@ -283,4 +289,12 @@ test "the rules hold whatever the programs do" (mishaps: Mishaps) {
   world.fleet.release_all(edit world.log)
   world.deliver_signals()
   expect world.programs.all(program => program.stopped_for is none)
+}
+
+test "the rules hold whoever hangs, wherever it is and whenever it does" {
+  var world = world_of([1, 1, 1, 1])
+  for at, edit program in world.programs { program.offset = 2500 * at }
+  world.run(each(0..12) * 70ms)
+  world.programs[each(0..4)].speed = 0
+  world.run(3s)
 }
