@@ -48,6 +48,9 @@ fn order_for(reader: Reader, lead: Int, policy: Policy, now: MonotonicTime) -> O
     return :carry_on
   }
 
+  // A stall only shows while a reader runs, so more pauses would hide it.
+  if now - reader.last_move >= policy.stall { return :carry_on }
+
   :pause(reader.allowance.next_pause(now) else return :carry_on)
 }
 

@@ -37,6 +37,7 @@ pub type Reader {
   pub refuses_signals: Bool = false,
   pub readonly slow_for: Duration = 0s,
   pub readonly has_scanned: Bool = false,
+  pub readonly last_move: MonotonicTime,  // the latest look that found it at a new offset
   last_look: MonotonicTime,
   held_at_last_look: Duration = 0s,
 }
@@ -55,6 +56,7 @@ pub fn Reader.new(process: ProcessId, policy: Policy, now: MonotonicTime) -> Rea
     tracker: Tracker.new(),
     allowance: Allowance.new(policy.allowance, policy.max_pause),
     meter: Meter.new(),
+    last_move: now,
     last_look: now,
   }
 }
@@ -113,7 +115,9 @@ pub fn Reader.observe(edit self, sighting: Sighting, now: MonotonicTime, policy:
   @last_look = now
   @held_at_last_look = @allowance.held(now)
 
+  former_offset = @offset()
   ending = @tracker.follow(sighting.cursors, ran, policy)
+  if @offset() != former_offset { @last_move = now }
   if ending is not none { @group = none }
   if @tracker.scan is not none { @has_scanned = true }
   ending
