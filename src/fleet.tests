@@ -199,6 +199,14 @@ test "a leader that hangs leaves its group, and keeps most of its allowance" {
   expect world.groups() == [1, 0] and world.programs[1].held < 1500ms
 }
 
+test "a paused leader goes on before a fast rear can pass it" {
+  var world = world_of([40, 40])  // Each covers twice the lead between two looks.
+  world.programs[1].offset = 1200
+  while world.programs[1].stopped_for is none { world.run(1ms) }
+  world.run(1ms)  // This goes as far as the next look.
+  expect world.programs[0].offset < world.programs[1].offset
+}
+
 test "a group splits in two when half of it slows down, and each half is paced" {
   var world = world_of([8, 8, 8, 8], Policy { ..tuning, allowance: 1h })
   world.run(1s)
