@@ -134,12 +134,16 @@ fn World.step(edit self) {
   @widest_gap = max(@widest_gap, (@programs[1].offset - @programs[0].offset).abs())
 }
 
+fn World.wait_for_look(edit self) {
+  wait = @fleet.next_step(interval) - Clock.monotonic()
+  _ = tasks.sleep(wait)
+  for edit program in @programs { program.live(wait) }
+}
+
 fn World.run(edit self, time: Duration) {
   end = Clock.monotonic() + time
   while Clock.monotonic() < end {
-    wait = @fleet.next_step(interval) - Clock.monotonic()
-    _ = tasks.sleep(wait)
-    for edit program in @programs { program.live(wait) }
+    @wait_for_look()
     @step()
   }
 }
@@ -305,4 +309,19 @@ test "the rules hold whoever hangs, wherever it is and whenever it does" {
   world.run(each(0..12) * 70ms)
   world.programs[each(0..4)].speed = 0
   world.run(3s)
+}
+
+type FastSpeed = Int where 100 <= it < 200
+type HeadStart = Int where 0 <= it <= 4000
+type Runners = List<(FastSpeed, HeadStart)> where 2 <= it.size <= 4
+
+test "at steady speeds, the rearmost isn't paused even between looks" (runners: Runners) {
+  var world = world_of(runners.map(runner => Int(runner.0)), Policy { ..tuning, reach: 1 << 30 })
+  for at, (_, head_start) in runners { world.programs[at].offset = head_start }
+  for _ in 0..100 {
+    world.wait_for_look()
+    rearmost = world.programs.min_by(program => program.offset) else panic("there are some")
+    expect rearmost.stopped_for is none
+    world.step()
+  }
 }
