@@ -28,6 +28,7 @@
 - A leader that gets further ahead than `--reach` plus `--lead` leaves its group.
 - If convoy is held up for 250 ms during a look, it looks again, just once. If that happens after a look, it begins no pause until the next.
 - If convoy is frozen between a look and ending a pause, it can't tell whether the guard ended it. So it charges and reports the whole freeze as that pause.
+- A pause also ends after two thirds of the time that the rest of the group would take to reach the leader, at their measured speeds. The report gives that as "time is up".
 - A reader runs for at least 20 ms between pauses.
 - A reader that someone else has stopped isn't paused or continued. But a stop that's sent during one of convoy's pauses ends with that pause.
 - `--pid` means the process that has that id when convoy starts, and not a later one that's given it. A thread's id is refused.

@@ -48,11 +48,17 @@ pub fn Allowance.new(total: Duration, max_pause: Duration) -> Allowance {
 // Whether what's left is too little for another pause.
 pub fn Allowance.is_used_up(self) -> Bool { @total - @spent <= slack }
 
-// The longest pause that may begin now, if there's room for one.
-pub fn Allowance.next_pause(self, now: MonotonicTime) -> Pause? {
-  claim if result is some(pause) { pause.since == now and @allows(pause) }
+// The longest pause that may begin now and be over at `end_by`, if there's room for one.
+pub fn Allowance.next_pause(
+  self,
+  now: MonotonicTime,
+  end_by: MonotonicTime = MonotonicTime.distant_future(),
+) -> Pause? {
+  claim if result is some(pause) {
+    pause.since == now and pause.until <= end_by and @allows(pause)
+  }
 
-  until = now + (min(@max_pause, @total - @spent) - slack)
+  until = min(end_by, now + (min(@max_pause, @total - @spent) - slack))
   if @pause is none and @rests_until <= now < until { Pause { since: now, until } } else { none }
 }
 

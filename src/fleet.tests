@@ -54,7 +54,7 @@ fn Program.live(edit self, time: Duration) {
     @held += time
     expect stopped_for <= tuning.max_pause
   } else {
-    @offset += @speed * time.ms()
+    @offset += @speed * time.micros() / 1000
     @idle = if @speed == 0 { @idle + time } else { 0s }
   }
 }
@@ -222,6 +222,7 @@ test "a group splits in two when half of it slows down, and each half is paced" 
 
 test "a pause that the guard ended isn't charged for the time that this program was frozen" {
   var world = world_of([4, 7])
+  world.programs[1].offset = 3000  // This is far enough for a pause of full length.
   while world.programs[1].stopped_for is none { world.run(interval) }
   world.programs[1].stopped_for = none
   _ = tasks.sleep(1m)

@@ -34,10 +34,31 @@ pub fn lead_of(reader: Reader, readers: [Reader]) -> Int {
   lead
 }
 
+// How long a reader could stand still before the rest of its group had all reached it.
+fn time_in_front(reader: Reader, readers: [Reader]) -> Duration {
+  group = reader.group else return 0s
+  own = reader.offset() else panic("a member is scanning")
+  var longest = 0s
+  for other in readers {
+    if other.group == group and other.offset() is some(offset) and offset < own {
+      speed = other.speed() else panic("a member's speed is known")
+      longest = max(longest, Duration.from_float_seconds(F64(own - offset) / speed) else forever)
+    }
+  }
+
+  longest
+}
+
 type Order = carry_on | pause(Pause) | resume(Release)
 
 // A leader is held until half of its lead is gone, so that it isn't paused again at once.
-fn order_for(reader: Reader, lead: Int, policy: Policy, now: MonotonicTime) -> Order {
+fn order_for(
+  reader: Reader,
+  lead: Int,
+  policy: Policy,
+  now: MonotonicTime,
+  end_by: MonotonicTime,
+) -> Order {
   if reader.allowance.pause is some(pause) {
     if reader.group is none { return :resume(:left_group) }
     if lead <= policy.lead / 2 { return :resume(:caught_up) }
@@ -51,7 +72,7 @@ fn order_for(reader: Reader, lead: Int, policy: Policy, now: MonotonicTime) -> O
   // A stall only shows while a reader runs, so more pauses would hide it.
   if now - reader.last_move >= policy.stall { return :carry_on }
 
-  :pause(reader.allowance.next_pause(now) else return :carry_on)
+  :pause(reader.allowance.next_pause(now, end_by) else return :carry_on)
 }
 
 pub fn release(
@@ -108,7 +129,11 @@ pub fn pace(edit readers: [Reader], policy: Policy, seen_at: MonotonicTime, edit
 
   for at in 0..readers.size {
     lead = lead_of(readers[at], readers)
-    match order_for(readers[at], lead, policy, Clock.monotonic()) {
+
+    // A fast rear could pass a paused reader before the next look. A third of the time is kept in
+    // hand, in case it speeds up.
+    end_by = seen_at + time_in_front(readers[at], readers) / 3 * 2
+    match order_for(readers[at], lead, policy, Clock.monotonic(), end_by) {
       :carry_on => {}
       :pause(pause) => hold(edit readers[at], pause, lead, seen_at, edit log)
       :resume(why) => release(edit readers[at], why, edit log)

@@ -11,22 +11,20 @@ const tuning = Policy { lead: 1000, allowance: 700ms }
 
 with Guard = FakeGuard.new(), Process, ProcessControl = FakeProcess { live_pids: [10, 11, 12] }
 
-fn Reader.move_to(edit self, offset: Offset, condition: Condition = :running) {
+fn Reader.move_to(edit self, offset: Offset, condition: Condition = :running, ago: Duration = 0s) {
   cursors: List<Cursor> = [Cursor { descriptor: 3, file: strip, offset }]
-  _ = @observe(Sighting { name: "r", condition, cursors }, Clock.monotonic(), Policy {
+  _ = @observe(Sighting { name: "r", condition, cursors }, Clock.monotonic() - ago, Policy {
     ..tuning,
     stall: 1h,
   })
 }
 
-// One group, whose pids count up from 10.
+// One group, whose pids count up from 10. Each member has been reading a byte a second.
 fn group_at(offsets: [Offset]) -> List<Reader> {
-  require not offsets.has(0)  // A reader has to have moved to be scanning.
-
+  start = Clock.monotonic() - 2s
   List.filled_by(offsets.size, at => {
-    var reader = Reader.new(ProcessId { pid: 10 + at, start_time: 0 }, tuning, Clock.monotonic())
-    reader.move_to(0)
-    reader.move_to(offsets[at])
+    var reader = Reader.new(ProcessId { pid: 10 + at, start_time: 0 }, tuning, start)
+    for back in reverse 0..3 { reader.move_to(offsets[at] - back, ago: back * 1s) }
     reader.join(GroupId { file: strip, number: 1 })
     reader
   })

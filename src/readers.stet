@@ -117,8 +117,8 @@ pub fn Reader.observe(edit self, sighting: Sighting, now: MonotonicTime, policy:
 
   former_offset = @offset()
   ending = @tracker.follow(sighting.cursors, ran, policy)
-  if @offset() != former_offset { @last_move = now }
   if ending is not none { @group = none }
+  if @offset() != former_offset { @last_move = now }
   if @tracker.scan is not none { @has_scanned = true }
   ending
 }
