@@ -11,10 +11,10 @@ with Fs, Disk, FileInfo, FileControl = FakeDisk.new(),
   Guard = FakeGuard.new(),
   Stdout = FakeStdout.new()
 
-// Moves the readers on whenever it's read. It can freeze the session just before one reading.
+// Moves the readers on whenever it's read. It can freeze the session just before some readings.
 shared type WorldClock {
   start: MonotonicTime,
-  freeze_at: Int?,
+  freezes: Map<Int, Duration>,
   readings: Int = 0,
   frozen_for: Duration = 0s,
 }
@@ -23,8 +23,8 @@ WorldClock is Clock {
   forward now, monotonic_micros
 
   fn monotonic(edit self) -> MonotonicTime {
-    if @freeze_at == @readings {
-      @frozen_for = 10s
+    if @freezes.get(@readings) is some(length) {
+      @frozen_for += length
       Process.sent_signals.clear()
     }
 
@@ -40,7 +40,7 @@ WorldClock is Clock {
 }
 
 // Returns whether the session ended well.
-fn pace_for(time: Duration, freeze_at: Int? = none) -> Bool {
+fn pace_for(time: Duration, freezes: [(Int, Duration)] = []) -> Bool {
   machine.put("/strip", "pixels")
   for pid in [10, 11] {
     machine.run(pid)
@@ -56,7 +56,7 @@ fn pace_for(time: Duration, freeze_at: Int? = none) -> Bool {
     until_done: false,
   }
 
-  with Clock = WorldClock { start: Clock.monotonic(), freeze_at } {
+  with Clock = WorldClock { start: Clock.monotonic(), freezes: Map.of_pairs(freezes) } {
     (ended_well, _) = tasks.race(
       () => {
         run(plan) catch _ { return false }
@@ -69,7 +69,7 @@ fn pace_for(time: Duration, freeze_at: Int? = none) -> Bool {
   }
 }
 
-// Those since the freeze, if there was one.
+// Those since the last freeze, if there was one.
 fn signals_to(pid: Int) -> List<SignalKind> {
   Process.sent_signals.filter(sent => sent.pid == pid).map(sent => sent.what)
 }
@@ -88,7 +88,13 @@ test "a pause ends on time between two looks, and the last one ends with the ses
 // charged to the reader, whose speed then seems too high, so pacing may take a few seconds to start
 // again.
 test "wherever the session is frozen, it doesn't then pause the reader that was overtaken" {
-  expect pace_for(5s, freeze_at: each(0..100))
+  expect pace_for(5s, freezes: [(each(0..100), 10s)])
   expect not signals_to(11).has(:stop) and signals_to(10).has(:stop)
   expect not Stdout.out.contains("stalled")
+}
+
+test "wherever it's frozen twice in quick succession, it doesn't pause that reader either" {
+  first = each(0..100)
+  expect pace_for(1s, freezes: [(first, 300ms), (first + each(1, 2), 10s)])
+  expect not signals_to(11).has(:stop)
 }
