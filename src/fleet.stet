@@ -148,11 +148,12 @@ spec fn was_seen_leading(
     }
 }
 
-// Acts on a look at all the readers, which ended at `now`. One that isn't in `sightings` has
-// exited.
+// Acts on a look at all the readers, which lasted from `began` until `now`. One that isn't in
+// `sightings` has exited.
 pub fn Fleet.step(
   edit self,
   sightings: Map<ProcessId, Sighting>,
+  began: MonotonicTime,
   now: MonotonicTime,
   edit log: List<Event>,
 ) {
@@ -172,6 +173,9 @@ pub fn Fleet.step(
   claim before brakes.pause(reader, _, _) {
     was_seen_leading(reader.process, sightings, old @policy.lead)
   }
+
+  // Nor once the oldest of those offsets is stale.
+  claim before brakes.pause(_, _, deadline) { deadline <= began + 250ms }
 
   // A reader that has sought backward, stalled or changed files ends the step in no group.
   claim if succeeds {

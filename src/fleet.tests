@@ -127,7 +127,8 @@ fn World.check_rules(self) {
 }
 
 fn World.step(edit self) {
-  @fleet.step(@sightings(), Clock.monotonic(), edit @log)
+  now = Clock.monotonic()
+  @fleet.step(@sightings(), now, now, edit @log)
   @deliver_signals()
   @check_rules()
   for edit program in @programs { program.has_broken_scan = false }
@@ -247,7 +248,7 @@ test "the totals are what the programs went through, even after one exits" {
   world.deliver_signals()
   held = world.programs[1].held + world.programs[2].held
   _ = world.programs.pop()
-  world.fleet.step(world.sightings(), Clock.monotonic(), edit world.log)
+  world.step()
 
   pauses = world.log.count(event => event.change is :resumed(_, _))
   expect pauses > 0 and world.fleet.tally() == Tally { readers: 3, pauses, held }

@@ -55,19 +55,23 @@ fn Session.is_done(self) -> Bool {
 }
 
 // If this program was frozen during a look, the readers have moved on, and the one that was leading
-// may now be the rearmost. This also returns when the look ended, so that a later freeze shows.
-fn fresh<T>(look: fn() -> T fails io.Error) -> (T, MonotonicTime) {
+// may now be the rearmost. This also returns when the look began and ended.
+fn fresh<T>(look: fn() -> T fails io.Error) -> (T, MonotonicTime, MonotonicTime) {
   start = Clock.monotonic()
   seen = look()
   end = Clock.monotonic()
-  if end - start < pacing.stale_after { (seen, end) } else { (look(), Clock.monotonic()) }
+  if end - start < pacing.stale_after {
+    (seen, start, end)
+  } else {
+    (look(), end, Clock.monotonic())
+  }
 }
 
 fn Session.keep_pacing(edit self) {
   var next_status = @started + @plan.status_every
   loop {
-    (sightings, seen_at) = fresh(() => @lookout.look())
-    @fleet.step(sightings, seen_at, edit @log)
+    (sightings, began, ended) = fresh(() => @lookout.look())
+    @fleet.step(sightings, began, ended, edit @log)
     @print_log()
     if @plan.until_done and @is_done() { return }
 
@@ -94,11 +98,12 @@ pub fn run(plan: Plan) {
   }
 
   // Each step follows the operator's policy, and acts on the latest fresh look.
-  claim before Fleet.step(stepping, sightings, seen_at, _) {
+  claim before Fleet.step(stepping, sightings, began, ended, _) {
     stepping.policy == plan.policy
       and last fresh<Map<ProcessId, Sighting>> returned look
       and identical(look.0, sightings)
-      and look.1 == seen_at
+      and look.1 == began
+      and look.2 == ended
   }
 
   // Starting either of these afresh would give every reader a new allowance.
@@ -128,7 +133,7 @@ pub fn run(plan: Plan) {
 test "a look that was interrupted for long is taken again, just once" {
   (delay, expected) = each((0s, 1), (1s, 2))
   var looks = 0
-  (latest, _) = fresh(() => {
+  (latest, _, _) = fresh(() => {
     _ = tasks.sleep(delay)
     looks += 1
     looks
