@@ -26,7 +26,7 @@
 - A leader that hasn't moved for `--stall`, counting its pauses, isn't paused again until it moves. So one that hangs leaves within twice `--stall` and one pause.
 - A reader with no company has a group of its own, and groups merge when they're within `--reach` and alike in speed.
 - A leader that gets further ahead than `--reach` plus `--lead` leaves its group.
-- If convoy is held up for 250 ms during a look, it looks again, just once. If that happens after a look, it begins no pause until the next.
+- If convoy is held up for 250 ms during a look, it looks again, just once. It begins no pause once 250 ms have passed since a look began. So if every look takes that long, as it may with tens of thousands of threads, nobody is paused.
 - If convoy is frozen between a look and ending a pause, it can't tell whether the guard ended it. So it charges and reports the whole freeze as that pause.
 - A pause also ends after two thirds of the time that the rest of the group would take to reach the leader, at their measured speeds. The report gives that as "time is up".
 - A reader runs for at least 20 ms between pauses.

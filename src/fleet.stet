@@ -196,7 +196,7 @@ pub fn Fleet.step(
   observe_all(edit @readers, sightings, now, @policy, edit log)
   groups.regroup(edit @readers, edit @groups_founded, @policy, now - @last_step, edit log)
   @last_step = now
-  pacing.pace(edit @readers, @policy, now, edit log)
+  pacing.pace(edit @readers, @policy, began, edit log)
 }
 
 // The next step is due `interval` after the last, or sooner if a pause has to end.

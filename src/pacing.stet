@@ -106,7 +106,7 @@ fn hold(
   }
 }
 
-// Pauses and resumes readers, going by where they were at the look that ended at `seen_at`.
+// Pauses and resumes readers, going by where they were at the look that began at `seen_at`.
 pub fn pace(edit readers: [Reader], policy: Policy, seen_at: MonotonicTime, edit log: List<Event>) {
   // The rearmost reader in a group is never left paused, and nor is one that's in no group.
   claim if succeeds {
@@ -121,6 +121,8 @@ pub fn pace(edit readers: [Reader], policy: Policy, seen_at: MonotonicTime, edit
       and reader.condition is :running
       and any earlier in old readers { reader.is_seen_as(earlier) }
   }
+
+  claim before brakes.pause(_, _, deadline) { deadline <= seen_at + stale_after }
 
   claim every at, reader in readers {
     earlier = (old readers)[at]
