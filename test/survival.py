@@ -87,6 +87,18 @@ def the_guard_ends_the_pause_on_time_when_convoy_is_frozen():
 
 
 @scenario
+def a_leader_that_ends_while_convoy_is_frozen_isnt_reported_as_held_all_that_time():
+    convoy, _, leader = hold_a_leader("1s")
+    convoy.process.send_signal(signal.SIGSTOP)
+    wait_until(lambda: not is_stopped(leader.pid), "the guard")
+    leader.process.kill()
+    time.sleep(1)
+    convoy.process.send_signal(signal.SIGCONT)
+    convoy.wait_for(f"{leader.label} in all")
+    assert f"{leader.label} in all: 1 pause (1.000s)" in convoy.report()
+
+
+@scenario
 def convoy_stops_pausing_when_its_guard_is_killed():
     convoy, _, leader = hold_a_leader("1s", stderr=subprocess.PIPE)
     os.kill(guard_of(convoy), signal.SIGKILL)
