@@ -84,17 +84,31 @@ test "a pause ends on time between two looks, and the last one ends with the ses
   expect Stdout.out.contains("resumes after 0.475s: time is up")
 }
 
-// The first pause comes after about 70 readings of the clock. A freeze just as a pause ends is
-// charged to the reader, whose speed then seems too high, so pacing may take a few seconds to start
-// again.
+const readings_to_freeze = 160
+
+test "the freezes reach past the end of the first pause" {
+  expect pace_for(2s, freezes: [(readings_to_freeze - 1, 10s)])
+  (before_freeze, after_freeze) = Stdout.out.cut_bytes("\n  1")  // It's then over 10 s.
+  expect before_freeze.contains("p11[11] resumes") and after_freeze is not none
+}
+
 test "wherever the session is frozen, it doesn't then pause the reader that was overtaken" {
-  expect pace_for(5s, freezes: [(each(0..100), 10s)])
+  expect pace_for(5s, freezes: [(each(0..readings_to_freeze), 10s)])
   expect not signals_to(11).has(:stop) and signals_to(10).has(:stop)
   expect not Stdout.out.contains("stalled")
 }
 
 test "wherever it's frozen twice in quick succession, it doesn't pause that reader either" {
-  first = each(0..100)
-  expect pace_for(1s, freezes: [(first, 300ms), (first + each(1, 2), 10s)])
+  first = each(0..readings_to_freeze)
+  expect pace_for(2s, freezes: [(first, 300ms), (first + each(1, 2), 10s)])
   expect not signals_to(11).has(:stop)
+}
+
+// Here /proc never shows a reader as stopped, which is how it looks once the guard has acted.
+test "wherever it's frozen, a pause that the guard ended is reported as within its limit" {
+  expect pace_for(2s, freezes: [(each(0..readings_to_freeze), 10s)])
+  for line in Stdout.out.split('\n') {
+    (_, some(rest)) = line.cut_bytes("resumes after ") else continue
+    expect rest.cut('s').0.to_float() is some(seconds) and seconds <= 0.5
+  }
 }
