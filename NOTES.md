@@ -27,7 +27,7 @@
 - A reader with no company has a group of its own, and groups merge when they're within `--reach` and alike in speed.
 - A leader that gets further ahead than `--reach` plus `--lead` leaves its group.
 - If convoy is held up for 250 ms during a look, it looks again, just once. It begins no pause once 250 ms have passed since a look began. So if every look takes that long, as it may with tens of thousands of threads, nobody is paused.
-- If convoy is frozen between a look and ending a pause, it can't tell whether the guard ended it. So it charges and reports the whole freeze as that pause.
+- If convoy is over 25 ms late to end a pause, and the reader is running or gone, the guard is taken to have ended it 25 ms after it was due. If the reader is still stopped, the whole time is charged and reported.
 - A pause also ends after two thirds of the time that the rest of the group would take to reach the leader, at their measured speeds. The report gives that as "time is up".
 - A reader runs for at least 20 ms between pauses.
 - A reader that someone else has stopped isn't paused or continued. But a stop that's sent during one of convoy's pauses ends with that pause.

@@ -10,6 +10,9 @@ const rest = 20ms
 // A pause that's under way, and is due to end at `until`.
 pub data Pause { since: MonotonicTime, until: MonotonicTime }
 
+// By this time the guard has ended the pause, if this program hasn't.
+pub fn Pause.limit(self) -> MonotonicTime { @until + slack }
+
 pub type Allowance {
   pub readonly total: Duration,
   pub readonly max_pause: Duration,

@@ -1,6 +1,7 @@
 // Stops and continues one reader. A guard is told first, and continues it if this program can't.
 import unix { ProcessControl }
 import ./allowances { Pause }
+import ./lookout
 import ./readers { ProcessId, Reader }
 
 // The guard gives this program a head start, and still acts within a pause's slack.
@@ -75,6 +76,13 @@ spec fn was_continued() -> Bool {
     or ProcessControl.signal_exact returned :failed(:missing)
 }
 
+// If this program is late, and the reader is no longer stopped, then the guard has continued it.
+// The time since then wasn't a delay.
+fn latest_end(process: ProcessId, pause: Pause) -> MonotonicTime {
+  has_overrun = Clock.monotonic() > pause.limit() and lookout.may_be_stopped(process)
+  if has_overrun { MonotonicTime.distant_future() } else { pause.limit() }
+}
+
 // Continues a paused reader, and returns how long it was held. If it's known to have been running
 // by `ran_by`, it's only charged up to then.
 pub fn resume(edit reader: Reader, ran_by: MonotonicTime? = none) -> Duration {
@@ -90,12 +98,13 @@ pub fn resume(edit reader: Reader, ran_by: MonotonicTime? = none) -> Duration {
   claim before Guard.uncover(process) { process == old reader.process and was_continued() }
 
   process = reader.process
+  ended_by = ran_by else latest_end(process, reader.allowance.pause else panic("it's paused"))
   if ProcessControl.signal_exact(process.pid, process.start_time, :cont) is :failed(cause)
       and cause is not :missing {
     fail Failure.cannot_resume(process.pid)
   }
 
-  held = reader.allowance.end(ran_by else Clock.monotonic())
+  held = reader.allowance.end(min(Clock.monotonic(), ended_by))
   uncover(process)
   held
 }

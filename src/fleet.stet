@@ -1,5 +1,4 @@
 // All the readers, and the step that's taken after each look at them.
-import ./allowances
 import ./brakes
 import ./events { Event }
 import ./groups
@@ -86,13 +85,11 @@ fn observe(
 
   sighting = sightings.get(reader.process) else panic("the others were dropped")
 
-  // If this program was held up past the end of a pause, and finds the reader running, then the
-  // guard has continued it. The time since then wasn't a delay.
-  if reader.allowance.pause is some(pause) and sighting.condition is not :stopped {
-    latest_end = pause.until + allowances.slack
-    if now > latest_end {
-      pacing.release(edit reader, :time_up, edit log, ran_by: latest_end)
-    }
+  // A pause that the guard has ended is settled first, since the reader has been running after it.
+  if reader.allowance.pause is some(pause)
+      and now > pause.limit()
+      and sighting.condition is not :stopped {
+    pacing.release(edit reader, :time_up, edit log, ran_by: pause.limit())
   }
 
   former_group = reader.group

@@ -1,8 +1,9 @@
 // These tests run the fleet against simulated programs, which really stop when they're signaled.
 // The rules are checked from the programs' side, with none of the fleet's own accounts.
 import sim
+import system { FakeDisk }
 import tasks
-import unix { FakeProcess, Process, ProcessControl }
+import unix { FakeProcess, FileControl, FileInfo, Process, ProcessControl }
 import ./brakes { Guard }
 import ./machine { FakeGuard }
 import ./scans { Cursor, FileId }
@@ -23,7 +24,9 @@ table File | id: FileId {
   other    | FileId { device: 2, inode: 7 }
 }
 
-with Guard = FakeGuard.new(), Process, ProcessControl = FakeProcess { live_pids: [10, 11, 12, 13] }
+with Fs, Disk, FileInfo, FileControl = FakeDisk.new(),
+  Guard = FakeGuard.new(),
+  Process, ProcessControl = FakeProcess { live_pids: [10, 11, 12, 13] }
 
 data Program {
   speed: Int,  // in bytes a millisecond
@@ -236,6 +239,8 @@ test "a pause that nobody ended is charged in full, so the reader isn't held aga
   var world = world_of([4, 7])
   while world.programs[1].stopped_for is none { world.run(interval) }
   _ = tasks.sleep(1m)  // The guard is frozen too.
+  machine.run(11, state: "T", start_time: 0)
+  if each(false, true) { Fs.denied.push("/proc/11/stat") }
   world.step()
   allowance = world.fleet.readers[1].allowance
   expect allowance.spent == 1m and allowance.is_used_up()

@@ -118,6 +118,12 @@ fn condition_of(status: Status) -> Condition {
   if parent?.process_group == status.process_group { :running } else { :foreground }
 }
 
+// False once /proc shows that the process is running or gone.
+pub fn may_be_stopped(process: ProcessId) -> Bool {
+  found = procfs.status(process.pid) catch _ { return true }
+  found is some(status) and status.start_time == process.start_time and status.is_stopped()
+}
+
 // None if the kernel doesn't count reads, or won't say.
 fn counters_of(pid: Pid) -> Counters? {
   var counters: Counters = Map()

@@ -1,6 +1,7 @@
 import sim
+import system { FakeDisk }
 import tasks
-import unix { FakeProcess, Process, ProcessControl, SignalKind }
+import unix { FakeProcess, FileControl, FileInfo, Process, ProcessControl, SignalKind }
 import ./brakes { Guard }
 import ./machine { FakeGuard }
 import ./readers { Condition, GroupId, ProcessId, Sighting }
@@ -9,7 +10,9 @@ import ./scans { Cursor, FileId, Offset }
 const strip = FileId { device: 1, inode: 7 }
 const tuning = Policy { lead: 1000, allowance: 700ms }
 
-with Guard = FakeGuard.new(), Process, ProcessControl = FakeProcess { live_pids: [10, 11, 12] }
+with Fs, Disk, FileInfo, FileControl = FakeDisk.new(),
+  Guard = FakeGuard.new(),
+  Process, ProcessControl = FakeProcess { live_pids: [10, 11, 12] }
 
 fn Reader.move_to(edit self, offset: Offset, condition: Condition = :running, ago: Duration = 0s) {
   cursors: List<Cursor> = [Cursor { descriptor: 3, file: strip, offset }]
