@@ -5,35 +5,46 @@ usage: detector.py NAME FILE TILE_KIB SLEEP_MS CACHE_MIB
 Unless CACHE_MIB is 0, it drops what's that far behind it from the disk cache, as a small cache would.
 
 It obeys these lines on its standard input: `seek OFFSET`, `sleep MS`, `open FILE`, and
-`also-open FILE`, which moves to that file without closing the old one.
+`also-open FILE`, which moves to that file without closing the old one. After `hand over`, its main
+thread ends and another reads on.
 """
+import ctypes
 import os
 import select
 import sys
+import threading
 
 name, path, tile_kib, sleep_ms, cache_mib = sys.argv[1:]
-tile, sleep, cache = int(tile_kib) << 10, float(sleep_ms) / 1000, int(cache_mib) << 20
+tile, cache = int(tile_kib) << 10, int(cache_mib) << 20
 with open("/proc/self/comm", "w") as comm:
     comm.write(name)
 
-file = os.open(path, os.O_RDONLY)
-os.posix_fadvise(file, 0, 0, os.POSIX_FADV_RANDOM)  # Read-ahead would blur the measurements.
-while os.read(file, tile):
-    behind = os.lseek(file, 0, os.SEEK_CUR) - cache
-    if cache and behind >= tile:
-        os.posix_fadvise(file, behind - tile, tile, os.POSIX_FADV_DONTNEED)
-    if not select.select([0], [], [], sleep)[0]:
-        continue
-    line = os.read(0, 4096).decode()
-    if not line:
-        break  # The test has ended.
-    command, value = line.split()
-    if command == "seek":
-        os.lseek(file, int(value), os.SEEK_SET)
-    elif command == "open":
-        os.close(file)
-        file = os.open(value, os.O_RDONLY)
-    elif command == "also-open":
-        file = os.open(value, os.O_RDONLY)
-    else:
-        sleep = float(value) / 1000
+
+def scan(file, sleep):
+    while os.read(file, tile):
+        behind = os.lseek(file, 0, os.SEEK_CUR) - cache
+        if cache and behind >= tile:
+            os.posix_fadvise(file, behind - tile, tile, os.POSIX_FADV_DONTNEED)
+        if not select.select([0], [], [], sleep)[0]:
+            continue
+        line = os.read(0, 4096).decode()
+        if not line:
+            break  # The test has ended.
+        command, value = line.split()
+        if command == "seek":
+            os.lseek(file, int(value), os.SEEK_SET)
+        elif command == "open":
+            os.close(file)
+            file = os.open(value, os.O_RDONLY)
+        elif command == "also-open":
+            file = os.open(value, os.O_RDONLY)
+        elif command == "hand":
+            threading.Thread(target=scan, args=[file, sleep]).start()
+            ctypes.CDLL(None).pthread_exit(None)
+        else:
+            sleep = float(value) / 1000
+
+
+first_file = os.open(path, os.O_RDONLY)
+os.posix_fadvise(first_file, 0, 0, os.POSIX_FADV_RANDOM)  # Read-ahead would blur the measurements.
+scan(first_file, float(sleep_ms) / 1000)

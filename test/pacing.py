@@ -3,7 +3,7 @@
 import os
 import time
 
-from harness import Convoy, Detector, is_stopped, scenario, sparse_file
+from harness import Convoy, Detector, is_stopped, scenario, sparse_file, wait_until
 
 MIB = 1 << 20
 for name in ["strip", "twin"]:
@@ -103,3 +103,15 @@ def a_reader_whose_offset_never_moves_is_measured_and_waited_for():
         assert convoy.process.poll() is None
     assert convoy.process.wait(10) == 0
     assert "its offset was never seen to advance" in convoy.report()
+
+
+@scenario
+def a_leader_is_paced_after_its_main_thread_has_ended():
+    rear, leader = Detector("crop", "strip", 100), Detector("cloud", "strip", 100)
+    convoy = Convoy("strip")
+    convoy.wait_for_group(rear, leader)
+    leader.tell("hand over")
+    wait_until(lambda: not os.path.exists(f"/proc/{leader.pid}/fd/3"), "the main thread to end")
+    leader.tell(f"seek {900 * MIB}")
+    convoy.wait_for(f"{leader.label} resumes")
+    assert leader.stops > 0 and "it exited" not in convoy.report()
