@@ -138,7 +138,8 @@ spec fn was_seen_gone(process: ProcessId) -> Bool {
   any procfs.status(pid) returned found {
     pid == process.pid
       and if found is some(status) {
-        status.start_time != process.start_time or status.state is 'Z' | 'X'
+        status.start_time != process.start_time
+          or (status.state is 'Z' | 'X' and status.threads <= 1)
       }
   }
 }

@@ -16,12 +16,19 @@ pub FakeGuard is Guard {
 
 pub fn put(path: Path, text: Str) { io.save(path, text, durable: false) }
 
-pub fn run(pid: Int, state: Str = "R", parent: Int = 1, foreground: Int = -1, start_time: Int = 5) {
+pub fn run(
+  pid: Int,
+  state: Str = "R",
+  parent: Int = 1,
+  foreground: Int = -1,
+  start_time: Int = 5,
+  threads: Int = 1,
+) {
   io.make_folders("/proc/{pid}/fdinfo")
-  counters = "0 ".repeat(13)
+  counters = "0 ".repeat(11)
   put(
     "/proc/{pid}/stat",
-    "{pid} (p{pid}) {state} {parent} 70 70 0 {foreground} {counters}{start_time} 0\n",
+    "{pid} (p{pid}) {state} {parent} 70 70 0 {foreground} {counters}{threads} 0 {start_time} 0\n",
   )
 }
 

@@ -13,6 +13,7 @@ pub data Status {
   parent: Int,
   process_group: Int,
   foreground_group: Int,  // of its terminal, or -1 if it has none
+  threads: Int,           // counting the main one, even if it has ended
   start_time: Int,
 }
 
@@ -32,6 +33,7 @@ fn parse_status(line: [u8]) -> Status? {
     parent: try fields[1].to_int(),
     process_group: try fields[2].to_int(),
     foreground_group: try fields[5].to_int(),
+    threads: try fields[17].to_int(),
     start_time: try fields[19].to_int(),
   }
 }
@@ -114,6 +116,7 @@ test "a name can't disguise the fields after it" {
     parent: 70,
     process_group: 75,
     foreground_group: 75,
+    threads: 1,
     start_time: 36111,
   }
 
