@@ -66,6 +66,9 @@ fn unless_hidden<T>(read_it: fn() -> T? fails io.Error) -> T? {
   }
 }
 
+// A process's descriptors are only listed under the id of a thread that's alive.
+fn live_thread(pid: Pid) -> Pid { unless_hidden(() => procfs.status(pid))?.stand_in else pid }
+
 fn cursors_among(pid: Pid, descriptors: [Int], files: [FileId]) -> List<Cursor> {
   descriptors.filter_map(descriptor => unless_hidden(() => procfs.cursor(pid, descriptor, files)))
 }
@@ -76,7 +79,7 @@ fn all_cursors(pid: Pid, files: [FileId]) -> List<Cursor> {
 }
 
 fn Lookout.search_process(edit self, pid: Pid) {
-  cursors = all_cursors(pid, @files)
+  cursors = all_cursors(live_thread(pid), @files)
   if cursors.is_empty() { return }
   status = unless_hidden(() => procfs.status(pid)) else return
   process = ProcessId { pid, start_time: status.start_time }
@@ -146,8 +149,9 @@ spec fn was_seen_gone(process: ProcessId) -> Bool {
 
 // None if the process has exited.
 fn look_again(process: ProcessId, last: Sighting, files: [FileId]) -> Sighting? {
-  var cursors = cursors_among(process.pid, last.cursors.map(cursor => cursor.descriptor), files)
-  if cursors.size < last.cursors.size { cursors = all_cursors(process.pid, files) }
+  thread = live_thread(process.pid)
+  var cursors = cursors_among(thread, last.cursors.map(cursor => cursor.descriptor), files)
+  if cursors.size < last.cursors.size { cursors = all_cursors(thread, files) }
 
   // The counters cover every file, so they're only followed while a watched one is open.
   counters = if cursors.is_empty() and last.cursors.is_empty() {

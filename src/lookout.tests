@@ -104,6 +104,22 @@ test "a process is followed through closing, reopening and hiding, until it exit
   expect lookout.offsets() == []
 }
 
+test "a process whose main thread has ended is found and followed through another" {
+  var lookout = watch()
+  (state, condition) = each(("S", Condition.running), ("T", Condition.stopped))
+  run(10, state: "Z", threads: 2)
+  run(11, state)
+  open(11, 3, "/strip", offset: 100)
+  io.make_folders("/proc/10/task/11")
+  io.rename("/proc/11/stat", "/proc/10/task/11/stat")
+  lookout.finish_search()
+  expect lookout.offsets() == [(10, [100])]
+  expect lookout.look().map((_, seen) => seen.condition) == [condition]
+
+  run(10, state: "Z")
+  expect lookout.offsets() == []
+}
+
 // A millisecond passes between readings, so a search gets through one process in each slice.
 shared type BusyClock { time: MonotonicTime }
 

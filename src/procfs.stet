@@ -15,9 +15,10 @@ pub data Status {
   foreground_group: Int,  // of its terminal, or -1 if it has none
   threads: Int,           // counting the main one, even if it has ended
   start_time: Int,
+  stand_in: Pid? = none,  // another thread, if the main one has ended
 }
 
-pub fn Status.has_exited(self) -> Bool { @state is 'Z' | 'X' }
+pub fn Status.has_exited(self) -> Bool { @state is 'Z' | 'X' and @threads <= 1 }
 pub fn Status.is_stopped(self) -> Bool { @state is 'T' | 't' }
 
 // A process chooses its own name, which may hold spaces, parentheses and bytes that aren't text.
@@ -73,17 +74,26 @@ pub fn pids() -> List<Pid> { numbers_in("/proc").filter_map(number => Pid.of(num
 
 pub fn descriptors(pid: Pid) -> List<Int> { numbers_in("/proc/{pid}/fdinfo") }
 
-pub fn threads(pid: Pid) -> List<Int> { numbers_in("/proc/{pid}/task") }
+pub fn threads(pid: Int) -> List<Int> { numbers_in("/proc/{pid}/task") }
 
 pub fn reads(pid: Pid, thread: Int) -> Reads? {
   parse_reads(io.read("/proc/{pid}/task/{thread}/io"))
 }
 
-// None if there's no such process.
-pub fn status(pid: Int) -> Status? {
-  path: Path = "/proc/{pid}/stat"
+fn read_status(path: Path) -> Status? {
   line = io.read(path) catch io.Error { reason: :missing, .. } { return none }
   parse_status(line) else fail io.error(path, :invalid)
+}
+
+// None if there's no such process. One whose main thread has ended looks like a zombie, so its
+// state is taken from another thread.
+pub fn status(pid: Int) -> Status? {
+  own = try read_status("/proc/{pid}/stat")
+  if own.state != 'Z' or own.has_exited() { return own }
+
+  thread = threads(pid).filter_map(id => Pid.of(id)).first_where(id => id != pid) else return own
+  other = read_status("/proc/{pid}/task/{thread}/stat") else return own
+  Status { ..own, state: other.state, stand_in: thread }
 }
 
 // Where a descriptor stands, if it's open for reading one of `files`.
