@@ -149,6 +149,20 @@ test "a reader's new descriptor is found in the middle of a long search, which s
   }
 }
 
+// How many reads of /proc one slice of the search makes.
+fn Lookout.cost_of_search(edit self) -> Int {
+  earlier = Fs.read.calls.size
+  @search()
+  Fs.read.calls.size - earlier
+}
+
+test "a stranger with many open files isn't searched all at once" {
+  var lookout = watch()
+  run(10)
+  for descriptor in 0..200 { open(10, descriptor, "/copy") }
+  with Clock = BusyClock { time: Clock.monotonic() } { expect lookout.cost_of_search() < 30 }
+}
+
 test "a shell's foreground job is told from a script's child and a stopped process" {
   var lookout = watch()
   run(10, foreground: 70)
