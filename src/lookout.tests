@@ -163,6 +163,28 @@ test "a stranger with many open files isn't searched all at once" {
   with Clock = BusyClock { time: Clock.monotonic() } { expect lookout.cost_of_search() < 30 }
 }
 
+type OpenFiles = Int where 0 <= it <= 40
+type Processes = List<(OpenFiles, Bool)> where it.size <= 4
+
+test "each slice of a search is short, and every reader is found" (processes: Processes) {
+  var lookout = watch(), expected = List<(Int, List<Int>)>()
+  run(Process.pid())
+  for at, (others, is_reader) in processes {
+    run(10 + at)
+    for descriptor in 0..others { open(10 + at, descriptor, "/copy") }
+    if is_reader {
+      for descriptor in [Int(others), 99] { open(10 + at, descriptor, "/strip", offset: 7) }
+      expected.push((10 + at, [7, 7]))
+    }
+  }
+
+  with Clock = BusyClock { time: Clock.monotonic() } {
+    for _ in 0..200 { expect lookout.cost_of_search() < 30 }
+  }
+
+  expect lookout.offsets() == expected
+}
+
 test "a shell's foreground job is told from a script's child and a stopped process" {
   var lookout = watch()
   run(10, foreground: 70)
