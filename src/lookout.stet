@@ -9,21 +9,39 @@ import ./scans { Cursor, FileId }
 // Searching a whole machine takes a while, so it's done a slice at a time between looks.
 const search_slice = 2ms
 const search_every = 250ms
+const batch_size = 16
+
+// A few of one process's descriptors, since it may have too many to search in one slice.
+data Batch { pid: Pid, thread: Pid, descriptors: List<Int> }
+
+fn batches_of(pid: Pid) -> List<Batch> {
+  thread = live_thread(pid)
+  descriptors_of(thread).chunks(batch_size).map(descriptors => Batch { pid, thread, descriptors })
+}
 
 // A pass over some processes, which starts again when it has finished and is due.
-type Round { unsearched: List<Pid> = [], due: MonotonicTime = MonotonicTime.distant_past() }
+type Round {
+  unsearched: List<Pid> = [],
+  batches: List<Batch> = [],
+  due: MonotonicTime = MonotonicTime.distant_past(),
+}
 
 fn Round.restart_if_due<E>(edit self, pids: fn() -> List<Pid> fails E) {
   now = Clock.monotonic()
-  if @unsearched.is_empty() and now >= @due {
+  if @unsearched.is_empty() and @batches.is_empty() and now >= @due {
     @unsearched = pids()
     @due = now + search_every
   }
 }
 
 // None once the slice that began at `start` is over.
-fn Round.next(edit self, start: MonotonicTime) -> Pid? {
-  if Clock.monotonic() - start < search_slice { @unsearched.pop() } else { none }
+fn Round.next(edit self, start: MonotonicTime) -> Batch? {
+  while Clock.monotonic() - start < search_slice {
+    if @batches.is_empty() { @batches = batches_of(try @unsearched.pop()) }
+    if @batches.pop() is some(batch) { return batch }
+  }
+
+  none
 }
 
 pub type Lookout {
@@ -73,25 +91,26 @@ fn cursors_among(pid: Pid, descriptors: [Int], files: [FileId]) -> List<Cursor> 
   descriptors.filter_map(descriptor => unless_hidden(() => procfs.cursor(pid, descriptor, files)))
 }
 
-fn all_cursors(pid: Pid, files: [FileId]) -> List<Cursor> {
-  descriptors = unless_hidden(() => some(procfs.descriptors(pid))) else return []
-  cursors_among(pid, descriptors, files)
+fn descriptors_of(pid: Pid) -> List<Int> {
+  unless_hidden(() => some(procfs.descriptors(pid))) else []
 }
 
-fn Lookout.search_process(edit self, pid: Pid) {
-  cursors = all_cursors(live_thread(pid), @files)
-  if cursors.is_empty() { return }
-  status = unless_hidden(() => procfs.status(pid)) else return
-  process = ProcessId { pid, start_time: status.start_time }
+fn Lookout.search_batch(edit self, batch: Batch) {
+  found = cursors_among(batch.thread, batch.descriptors, @files)
+  if found.is_empty() { return }
+  status = unless_hidden(() => procfs.status(batch.pid)) else return
+  process = ProcessId { pid: batch.pid, start_time: status.start_time }
   if @only.is_empty() or @only.has(process) {
-    @known[process] = Sighting { name: status.name, cursors }
+    edit seen = @known.get_or_insert(process, Sighting { name: status.name, cursors: [] })
+    seen.cursors.retain(cursor => not batch.descriptors.has(cursor.descriptor))
+    seen.cursors.extend(found)
   }
 }
 
 fn Lookout.search_readers(edit self) {
   @readers.restart_if_due(() => @known.map((process, _) => process.pid))
   start = Clock.monotonic()
-  while @readers.next(start) is some(pid) { @search_process(pid) }
+  while @readers.next(start) is some(batch) { @search_batch(batch) }
 }
 
 fn Lookout.search_strangers(edit self) {
@@ -102,7 +121,7 @@ fn Lookout.search_strangers(edit self) {
   })
 
   start = Clock.monotonic()
-  while @strangers.next(start) is some(pid) { @search_process(pid) }
+  while @strangers.next(start) is some(batch) { @search_batch(batch) }
 }
 
 // Goes on with the search for files that known readers have opened, and for new readers.
@@ -151,7 +170,9 @@ spec fn was_seen_gone(process: ProcessId) -> Bool {
 fn look_again(process: ProcessId, last: Sighting, files: [FileId]) -> Sighting? {
   thread = live_thread(process.pid)
   var cursors = cursors_among(thread, last.cursors.map(cursor => cursor.descriptor), files)
-  if cursors.size < last.cursors.size { cursors = all_cursors(thread, files) }
+  if cursors.size < last.cursors.size {
+    cursors = cursors_among(thread, descriptors_of(thread), files)
+  }
 
   // The counters cover every file, so they're only followed while a watched one is open.
   counters = if cursors.is_empty() and last.cursors.is_empty() {
