@@ -1,5 +1,5 @@
-// These tests run a whole session on a fake /proc. Process 11 starts far ahead of process 10, which
-// is faster, and overtakes it after 4 seconds.
+// These tests run a whole session on a fake /proc. In `pace_for`, process 11 starts far ahead of
+// process 10, which is faster, and overtakes it after 4 seconds.
 import sim
 import system { FakeDisk, FakeStdout }
 import unix { FakeProcess, FileControl, FileInfo, Process, ProcessControl, SignalKind }
@@ -39,6 +39,17 @@ WorldClock is Clock {
   }
 }
 
+fn plan_for_strip() -> Plan {
+  Plan {
+    files: Map.of_pairs([(machine.id_of("/strip"), "strip")]),
+    only: [],
+    policy: Policy { lead: 1000 },
+    interval: 100ms,
+    status_every: 1h,
+    until_done: false,
+  }
+}
+
 // Returns whether the session ended well.
 fn pace_for(time: Duration, freezes: [(Int, Duration)] = []) -> Bool {
   machine.put("/strip", "pixels")
@@ -47,15 +58,7 @@ fn pace_for(time: Duration, freezes: [(Int, Duration)] = []) -> Bool {
     machine.open(pid, 3, "/strip")
   }
 
-  plan = Plan {
-    files: Map.of_pairs([(machine.id_of("/strip"), "strip")]),
-    only: [],
-    policy: Policy { lead: 1000 },
-    interval: 100ms,
-    status_every: 1h,
-    until_done: false,
-  }
-
+  plan = plan_for_strip()
   with Clock = WorldClock { start: Clock.monotonic(), freezes: Map.of_pairs(freezes) } {
     (ended_well, _) = tasks.race(
       () => {
@@ -111,4 +114,28 @@ test "wherever it's frozen, a pause that the guard ended is reported as within i
     (_, some(rest)) = line.cut_bytes("resumes after ") else continue
     expect rest.cut('s').0.to_float() is some(seconds) and seconds <= 0.5
   }
+}
+
+// Whether a session with --until-done ends by itself, by a second after `scene` does.
+fn is_done_after(scene: concurrent fn() fails io.Error, only: [ProcessId] = []) -> Bool {
+  machine.put("/strip", "pixels")
+  for pid in [10, 11] { machine.run(pid) }
+  plan = Plan { ..plan_for_strip(), only, until_done: true }
+  (_, sleep) = tasks.race(
+    () => run(plan),
+    () => {
+      tasks.uncanceled(1m, scene)
+      tasks.sleep(1s)
+    },
+  )
+
+  sleep is :canceled
+}
+
+test "a session is done when every listed process has exited, even if none was seen to read" {
+  only = [10, 11].map(pid => ProcessId { pid, start_time: 5 })
+  exits = each(0..=2)
+  expect is_done_after(() => {
+    for pid in 10..10 + exits { machine.run(pid, state: "Z") }
+  }, only) == (exits == 2)
 }

@@ -56,3 +56,15 @@ def a_deleted_file_is_held_open_so_that_no_other_is_taken_for_it():
     convoy.wait_for_group(reader)
     convoy.stop()
     assert stranger.label not in convoy.report()
+
+
+@scenario
+def convoy_waits_for_a_reader_that_starts_just_before_the_last_one_ends():
+    first = Detector("crop", "strip", 100)
+    convoy = Convoy("strip --until-done")
+    convoy.wait_for_group(first)
+    second = Detector("cloud", "strip", 100)
+    first.process.kill()
+    convoy.wait_for_group(second)
+    second.process.kill()
+    assert convoy.process.wait(10) == 0
