@@ -139,3 +139,18 @@ test "a session is done when every listed process has exited, even if none was s
     for pid in 10..10 + exits { machine.run(pid, state: "Z") }
   }, only) == (exits == 2)
 }
+
+test "a session is done just when nobody has the file open, whoever opened it last and when" {
+  (successor, closes) = (each(10, 11), each(false, true))
+  handover = 1s + each(0..6) * 50ms
+  is_done = is_done_after(() => {
+    machine.open(10, 3, "/strip")
+    _ = tasks.sleep(handover)
+    machine.open(successor, 4, "/strip")
+    io.remove("/proc/10/fdinfo/3")
+    _ = tasks.sleep(1s)
+    if closes { io.remove("/proc/{successor}/fdinfo/4") }
+  })
+
+  expect is_done == closes
+}
