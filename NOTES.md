@@ -32,6 +32,7 @@
 - A reader runs for at least 20 ms between pauses.
 - A reader that someone else has stopped isn't paused or continued. But a stop that's sent during one of convoy's pauses ends with that pause.
 - `--pid` means the process that has that id when convoy starts, and not a later one that's given it. A thread's id is refused.
+- `--until-done` waits for a first reader, unless every process that `--pid` lists has exited. It then ends as soon as a whole search finds nobody with a watched file open, even if another program is about to open one.
 - A process that convoy may not look at is passed over, and one that it may not signal is grouped but never paused.
 - New readers are found within about 250 ms, or a few seconds on a machine with tens of thousands of open files. A known reader's new descriptors are found within about 250 ms even there, unless it's the readers that have so many.
 - Reads are the kernel's counts for each process, from when it's found, while it has a watched file open. They include its other files, and leave out its children and whatever a thread read after the last look at it.

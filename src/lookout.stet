@@ -113,11 +113,15 @@ fn Lookout.search_readers(edit self) {
   while @readers.next(start) is some(batch) { @search_batch(batch) }
 }
 
+fn candidates(only: [ProcessId]) -> List<Pid> {
+  pids = if only.is_empty() { procfs.pids() } else { only.map(process => process.pid) }
+  pids.filter(pid => pid != Process.pid())
+}
+
 fn Lookout.search_strangers(edit self) {
   @strangers.restart_if_due(() => {
     known = Set.of(@known.map((process, _) => process.pid))
-    pids = if @only.is_empty() { procfs.pids() } else { @only.map(process => process.pid) }
-    pids.filter(pid => pid != Process.pid() and not known.has(pid))
+    candidates(@only).filter(pid => not known.has(pid))
   })
 
   start = Clock.monotonic()
@@ -130,6 +134,16 @@ pub fn Lookout.search(edit self) {
   @search_strangers()
 }
 
+// Searches with no limit on time, until it finds someone who has a watched file open.
+pub fn Lookout.finds_anyone(edit self) -> Bool {
+  for pid in candidates(@only) {
+    for batch in batches_of(pid) { @search_batch(batch) }
+    if @known.any((_, seen) => not seen.cursors.is_empty()) { return true }
+  }
+
+  false
+}
+
 // A shell waits for the processes that it put in the terminal's foreground group, and takes the
 // terminal back if they stop. It doesn't notice when their children do.
 fn condition_of(status: Status) -> Condition {
@@ -140,10 +154,19 @@ fn condition_of(status: Status) -> Condition {
   if parent?.process_group == status.process_group { :running } else { :foreground }
 }
 
+// None if the process has exited.
+fn live_status(process: ProcessId) -> Status? {
+  status = try procfs.status(process.pid)
+  if status.start_time != process.start_time or status.has_exited() { none } else { status }
+}
+
 // False once /proc shows that the process is running or gone.
 pub fn may_be_stopped(process: ProcessId) -> Bool {
-  found = procfs.status(process.pid) catch _ { return true }
-  found is some(status) and status.start_time == process.start_time and status.is_stopped()
+  (live_status(process) is some(status) and status.is_stopped()) catch _ { true }
+}
+
+pub fn has_exited(process: ProcessId) -> Bool {
+  (live_status(process) is none) catch _ { false }
 }
 
 // None if the kernel doesn't count reads, or won't say.
@@ -183,9 +206,7 @@ fn look_again(process: ProcessId, last: Sighting, files: [FileId]) -> Sighting? 
 
   // This is read last, so that it shows the offsets to have been this process's, and not those of
   // a new one with its pid.
-  status = try procfs.status(process.pid)
-  if status.start_time != process.start_time or status.has_exited() { return none }
-
+  status = try live_status(process)
   Sighting { name: status.name, condition: condition_of(status), cursors, counters }
 }
 

@@ -50,8 +50,16 @@ fn Session.print_summary(edit self) {
   @print([report.totals_line("total", @fleet.tally())])
 }
 
-fn Session.is_done(self) -> Bool {
-  @fleet.tally().readers > 0 and not @fleet.readers.any(reader => reader.tracker.has_file_open())
+fn Session.is_done(edit self) -> Bool {
+  if @fleet.readers.any(reader => reader.tracker.has_file_open()) { return false }
+
+  // The first reader is waited for, unless there can't be one.
+  if @fleet.tally().readers == 0 {
+    return not @plan.only.is_empty() and @plan.only.all(process => lookout.has_exited(process))
+  }
+
+  // Another may have started since the last search.
+  not @lookout.finds_anyone()
 }
 
 // If this program was frozen during a look, the readers have moved on, and the one that was leading
