@@ -1,9 +1,10 @@
 #!/usr/bin/env python3
-"""Checks that the report gives what a reader really read."""
+"""Checks that the report gives what a reader really read, however it shares out the work."""
 import os
 import subprocess
 import threading
 import time
+from concurrent.futures import ThreadPoolExecutor
 
 from harness import Convoy, scenario, sparse_file
 
@@ -17,13 +18,30 @@ def in_thread(work):
     thread.join()
 
 
+def in_the_main_thread(read_tile):
+    for _ in range(64):
+        read_tile()
+
+
+def in_a_pool(read_tile):
+    with ThreadPoolExecutor(4) as pool:
+        for _ in range(64):
+            pool.submit(read_tile)
+
+
+def after_children_that_read_other_files(read_tile):
+    for _ in range(64):
+        subprocess.run(["head", "-c", "8M", "/dev/zero"], stdout=subprocess.DEVNULL, check=True)
+    in_the_main_thread(read_tile)
+
+
 def with_a_thread_for_each_tile(read_tile):
     for _ in range(64):
         in_thread(read_tile)
 
 
 # This script is itself the reader.
-for read_64_tiles in [with_a_thread_for_each_tile]:
+for read_64_tiles in [in_the_main_thread, after_children_that_read_other_files, in_a_pool, with_a_thread_for_each_tile]:
 
     @scenario
     def every_tile_is_counted_once():
