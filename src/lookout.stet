@@ -1,7 +1,7 @@
 // Finds the processes that have a watched file open, and looks at each of them.
 import io
 import unix { Process }
-import ./meters { Counters }
+import ./meters { Counters, Reads, Whole }
 import ./procfs { Status }
 import ./readers { Condition, Pid, ProcessId, Sighting }
 import ./scans { Cursor, FileId }
@@ -15,7 +15,7 @@ const batch_size = 16
 data Batch { pid: Pid, thread: Pid, descriptors: List<Int> }
 
 fn batches_of(pid: Pid) -> List<Batch> {
-  thread = live_thread(pid)
+  thread = unless_hidden(() => procfs.status(pid))?.stand_in else pid
   descriptors_of(thread).chunks(batch_size).map(descriptors => Batch { pid, thread, descriptors })
 }
 
@@ -83,9 +83,6 @@ fn unless_hidden<T>(read_it: fn() -> T? fails io.Error) -> T? {
     none
   }
 }
-
-// A process's descriptors are only listed under the id of a thread that's alive.
-fn live_thread(pid: Pid) -> Pid { unless_hidden(() => procfs.status(pid))?.stand_in else pid }
 
 fn cursors_among(pid: Pid, descriptors: [Int], files: [FileId]) -> List<Cursor> {
   descriptors.filter_map(descriptor => unless_hidden(() => procfs.cursor(pid, descriptor, files)))
@@ -170,13 +167,14 @@ pub fn has_exited(process: ProcessId) -> Bool {
 }
 
 // None if the kernel doesn't count reads, or won't say.
-fn counters_of(pid: Pid) -> Counters? {
-  var counters: Counters = Map()
+fn counters_of(pid: Pid, child_faults: Int) -> Counters? {
+  var threads = Map<Int, Reads>()
   for thread in try unless_hidden(() => some(procfs.threads(pid))) {
-    counters[thread] = unless_hidden(() => procfs.reads(pid, thread)) else continue
+    threads[thread] = unless_hidden(() => procfs.thread_reads(pid, thread)) else continue
   }
 
-  if counters.is_empty() { none } else { counters }
+  whole = unless_hidden(() => procfs.reads(pid)).map(reads => Whole { reads, child_faults })
+  if threads.is_empty() { none } else { Counters { threads, whole } }
 }
 
 spec fn was_seen_gone(process: ProcessId) -> Bool {
@@ -191,22 +189,29 @@ spec fn was_seen_gone(process: ProcessId) -> Bool {
 
 // None if the process has exited.
 fn look_again(process: ProcessId, last: Sighting, files: [FileId]) -> Sighting? {
-  thread = live_thread(process.pid)
+  at_first = try live_status(process)
+  thread = at_first.stand_in else process.pid
   var cursors = cursors_among(thread, last.cursors.map(cursor => cursor.descriptor), files)
   if cursors.size < last.cursors.size {
     cursors = cursors_among(thread, descriptors_of(thread), files)
   }
 
   // The counters cover every file, so they're only followed while a watched one is open.
-  counters = if cursors.is_empty() and last.cursors.is_empty() {
+  var counters = if cursors.is_empty() and last.cursors.is_empty() {
     none
   } else {
-    counters_of(process.pid)
+    counters_of(process.pid, at_first.child_faults)
   }
 
   // This is read last, so that it shows the offsets to have been this process's, and not those of
   // a new one with its pid.
   status = try live_status(process)
+
+  // If it waited for a child meanwhile, there's no telling whether its counters include that child.
+  if status.child_faults != at_first.child_faults and edit counters is some(found) {
+    found.whole = none
+  }
+
   Sighting { name: status.name, condition: condition_of(status), cursors, counters }
 }
 

@@ -53,6 +53,8 @@ test "running out of descriptors isn't taken for a reader's closing its file" {
   lookout.finish_search()
   Fs.read.answer_next(:failed(:too_many))
   expect lookout.look() fails io.Error { reason: :too_many, .. }
+  Fs.read.answer_next(:failed(:too_many))
+  expect cursors_among(10, [3], lookout.files) fails io.Error { reason: :too_many, .. }
 }
 
 test "only the listed processes are looked at, and a hidden one is passed over" {
@@ -214,7 +216,7 @@ test "each thread's reads are measured, if the kernel counts them" {
   lookout.finish_search()
   sightings = lookout.look()
   counters = sightings.get(ProcessId { pid: 10, start_time: 5 })?.counters else panic("it has some")
-  expect counters.map((thread, reads) => (thread, reads.requested)) == [(10, 10), (11, 11)]
+  expect counters.threads.map((thread, reads) => (thread, reads.requested)) == [(10, 10), (11, 11)]
   expect sightings.get(ProcessId { pid: 20, start_time: 5 }) is some(seen) and seen.counters is none
 }
 

@@ -10,9 +10,12 @@ pub fn Reads.plus(self, other: Reads) -> Reads {
   }
 }
 
-// The counters of each thread, by its id. A whole process's counters won't do, because they take in
-// those of each child that it waits for, and that child may be a reader too.
-pub type Counters = Map<Int, Reads>
+// A whole process's counters. They keep the reads of threads that have ended, but they also take in
+// those of each child that it waits for, and that child may be a reader too. `child_faults` goes up
+// whenever that happens.
+pub data Whole { reads: Reads, child_faults: Int }
+
+pub data Counters { threads: Map<Int, Reads>, whole: Whole? = none }
 
 // Counters only go back if a new thread has taken over an old one's id.
 fn growth(before: Reads?, now: Reads) -> Reads {
@@ -24,6 +27,16 @@ fn growth(before: Reads?, now: Reads) -> Reads {
   }
 }
 
+fn Counters.since(self, before: Counters) -> Reads {
+  if before.whole is some(then) and @whole is some(now) and now.child_faults == then.child_faults {
+    return growth(then.reads, now.reads)
+  }
+
+  var sum = Reads {}
+  for thread, now in @threads { sum = sum.plus(growth(before.threads.get(thread), now)) }
+  sum
+}
+
 pub type Meter {
   pub readonly total: Reads? = none,  // none until there's a measurement
   last: Counters? = none,
@@ -33,12 +46,7 @@ pub fn Meter.new() -> Meter { Meter {} }
 
 // Counts what was read since the last call, if there were counters both times.
 pub fn Meter.record(edit self, counters: Counters?) {
-  if @last is some(before) and counters is some(threads) {
-    var total = @total else Reads {}
-    for thread, now in threads { total = total.plus(growth(before.get(thread), now)) }
-    @total = total
-  }
-
+  if @last is some(before) and counters is some(now) { @total = combine(@total, now.since(before)) }
   @last = counters
 }
 

@@ -13,9 +13,10 @@ pub data Status {
   parent: Int,
   process_group: Int,
   foreground_group: Int,  // of its terminal, or -1 if it has none
+  child_faults: Int,      // the minor page faults of the children that it has waited for
   threads: Int,           // counting the main one, even if it has ended
   start_time: Int,
-  stand_in: Pid? = none,  // another thread, if the main one has ended
+  stand_in: Pid? = none,  // a thread that lists its descriptors, if the main one has ended
 }
 
 pub fn Status.has_exited(self) -> Bool { @state is 'Z' | 'X' and @threads <= 1 }
@@ -34,6 +35,7 @@ fn parse_status(line: [u8]) -> Status? {
     parent: try fields[1].to_int(),
     process_group: try fields[2].to_int(),
     foreground_group: try fields[5].to_int(),
+    child_faults: try fields[8].to_int(),
     threads: try fields[17].to_int(),
     start_time: try fields[19].to_int(),
   }
@@ -76,7 +78,9 @@ pub fn descriptors(pid: Pid) -> List<Int> { numbers_in("/proc/{pid}/fdinfo") }
 
 pub fn threads(pid: Int) -> List<Int> { numbers_in("/proc/{pid}/task") }
 
-pub fn reads(pid: Pid, thread: Int) -> Reads? {
+pub fn reads(pid: Pid) -> Reads? { parse_reads(io.read("/proc/{pid}/io")) }
+
+pub fn thread_reads(pid: Pid, thread: Int) -> Reads? {
   parse_reads(io.read("/proc/{pid}/task/{thread}/io"))
 }
 
@@ -119,13 +123,14 @@ pub fn cursor(pid: Pid, descriptor: Int, files: [FileId]) -> Cursor? {
 }
 
 test "a name can't disguise the fields after it" {
-  line = "77 (a) Z 1 (b) T 70 75 70 34816 75 4194304 147 0 1 0 0 0 0 0 20 0 1 0 36111 2990080 420\n"
+  line = "77 (a) Z 1 (b) T 70 75 70 34816 75 4194304 147 9 1 0 0 0 0 0 20 0 1 0 36111 2990080 420\n"
   expect parse_status(line) == Status {
     name: "a) Z 1 (b",
     state: 'T',
     parent: 70,
     process_group: 75,
     foreground_group: 75,
+    child_faults: 9,
     threads: 1,
     start_time: 36111,
   }
