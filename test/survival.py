@@ -104,6 +104,7 @@ def convoy_stops_pausing_when_its_guard_is_killed():
     os.kill(guard_of(convoy), signal.SIGKILL)
     assert convoy.process.wait(10) == 1 and not is_stopped(leader.pid)
     assert b"the guard process is gone" in convoy.process.stderr.read()
+    assert "total: 2 readers, " in convoy.report()
 
 
 @scenario
