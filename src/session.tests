@@ -87,6 +87,19 @@ test "a pause ends on time between two looks, and the last one ends with the ses
   expect Stdout.out.contains("resumes after 0.475s: time is up")
 }
 
+test "whatever makes a session fail, its report ends with the totals" {
+  match each(0..3) {
+    0 => Guard.cover.answer_next(:lost)
+    1 => Fs.read.answer_next(:failed(:too_many))
+    else => {
+      ProcessControl.signal_exact.answer_next(:done)
+      for _ in 0..each(1, 2) { ProcessControl.signal_exact.answer_next(:failed(:denied)) }
+    }
+  }
+
+  expect not pace_for(2s) and Stdout.out.contains("total: ")
+}
+
 const readings_to_freeze = 160
 
 test "the freezes reach past the end of the first pause" {
