@@ -36,4 +36,4 @@
 - A process that convoy may not look at is passed over, and one that it may not signal is grouped but never paused.
 - New readers are found within about 250 ms, or a few seconds on a machine with tens of thousands of open files. A known reader's new descriptors are found within about 250 ms even there, unless it's the readers that have so many.
 - Reads are the kernel's counts for each process, from when it's found, while it has a watched file open. They include its other files, and leave out its children and whatever it read after the last look at it. If a thread ends and a child is waited for between the same two looks, what that thread read since the first is left out too.
-- While the report's output is blocked, nobody is paced, and the guard ends any pause on time. If the output is closed or the guard is gone, convoy releases everyone and exits with 1.
+- While the report's output is blocked, nobody is paced, and the guard ends any pause on time. If the output is closed, or the guard turns out to be gone when a pause is to begin, convoy releases everyone, prints the totals if it can, and exits with 1.

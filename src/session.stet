@@ -50,6 +50,15 @@ fn Session.print_summary(edit self) {
   @print([report.totals_line("total", @fleet.tally())])
 }
 
+fn Session.finish(edit self) {
+  @fleet.release_all(edit @log) catch e {
+    @print_summary() catch _ {}  // The reader that's still paused matters more.
+    fail e
+  }
+
+  @print_summary()
+}
+
 fn Session.is_done(edit self) -> Bool {
   if @fleet.readers.any(reader => reader.tracker.has_file_open()) { return false }
 
@@ -127,15 +136,12 @@ pub fn run(plan: Plan) {
   session.keep_pacing() catch e {
     // A cancel makes whichever call it interrupts fail, and that's just a way of stopping.
     if not tasks.is_canceled() {
-      session.fleet.release_all(edit session.log)
+      session.finish()
       fail e
     }
   }
 
-  as_cleanup(() => {
-    session.fleet.release_all(edit session.log)
-    session.print_summary()
-  })
+  as_cleanup(() => session.finish())
 }
 
 test "a look that was interrupted for long is taken again, just once" {
