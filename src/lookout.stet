@@ -9,7 +9,7 @@ import ./scans { Cursor, FileId }
 // Searching a whole machine takes a while, so it's done a slice at a time between looks.
 const search_slice = 2ms
 const search_every = 250ms
-const batch_size = 16
+const batch_size = 8
 
 // A few of one process's descriptors, since it may have too many to search in one slice.
 data Batch { pid: Pid, thread: Pid, descriptors: List<Int> }

@@ -151,7 +151,7 @@ test "a reader's new descriptor is found in the middle of a long search, which s
   }
 }
 
-// How many reads of /proc one slice of the search makes.
+// How many reads of /proc the search makes between two looks.
 fn Lookout.cost_of_search(edit self) -> Int {
   earlier = Fs.read.calls.size
   @search()
