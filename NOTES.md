@@ -1,11 +1,15 @@
 # Notes
 
 ## Open questions about the spec
+- **Should a job be paused if that could kill it?** Linux hangs up on a job that's stopped at the moment when the shell or script that started it exits, unless it was started with `setsid` or `nohup`. Such jobs are paused anyway. Sparing them would leave ordinary background jobs unpaced.
 - **What is a "delay allowance"?** It's taken to be the total time that one process may be held, over all of its pauses, groups and files. It isn't refilled. Each single pause has a shorter limit of its own.
+- **May two convoys watch one file?** Nothing prevents it. Each keeps its own allowances, so a reader can be held for both, and with `--until-done` each waits for the other to close the file. Refusing the second would take a lock somewhere that all users can write.
+- **Must readers that use `pread` or `mmap` be paced?** They move no offset, so they aren't. It would take tracing them, or changing them.
+- **Is skipping forward a kind of reading?** It counts toward a reader's speed. So after a long skip, its companions can be split off as slow until its speed has settled. The alternative is to measure speed by the bytes read, which include those of other files.
 - **Which programs may be paused?** Any process that's reading a file that the operator names, unless the operator lists the processes too. Readers of other files are never touched.
 - **When has a reader "changed files", if it keeps the old one open?** When a look finds that its offset there has stood still, and its offset in another watched file has moved. Just opening the other file isn't a change, and nor is moving in both between two looks. So a program that takes slower turns between two watched files leaves its group at each turn. To pace that one, watch only one of them.
   One that goes on to an unwatched file only leaves when it stalls. Counting those files too would drop a detector whenever it read a side file.
-- **Where is a reader that moves two descriptors in one file?** At the rear one, if they're more than `--lead` apart, so that the rearmost reader isn't paused. The price is that a leader isn't paced if it keeps reading an index through a second descriptor, or has inherited a slower reader's.
+- **Where is a reader that moves two descriptors in one file?** At the rear one, if they're more than `--lead` apart, so that the rearmost reader isn't paused. The price is that a leader isn't paced if it keeps reading an index through a second descriptor, or has inherited a slower reader's. A descriptor only counts once it has been seen to move, so until then the reader can be paused for the front one.
 
 ## Rules that must always hold
 1. The rearmost reader in a group is never paused.
@@ -21,9 +25,9 @@
 - Only read-only descriptors count, so a program that's writing the file is never paused for it.
 - Files are told apart by device and inode. A hard link is the same file and a copy isn't. Convoy holds each file open, and stays with it if its name is given to another.
 - Processes that share one descriptor, as a wrapper and its child do, are each a reader at the same offset.
-- Only the net movement between two looks is seen. A forward seek counts as reading.
+- Only the net movement between two looks is seen.
 - A reader joins a group once its speed has been measured for 250 ms, and again after a backward seek, a stall or a change of file. Time spent paused doesn't count toward a speed or a stall.
-- A leader that hasn't moved for `--stall`, counting its pauses, isn't paused again until it moves. So one that hangs leaves within twice `--stall` and one pause.
+- A leader that hasn't moved for `--stall`, counting its pauses, isn't paused again until it moves. So one that hangs leaves within about twice `--stall` and one pause.
 - A reader with no company has a group of its own, and groups merge when they're within `--reach` and alike in speed.
 - A leader that gets further ahead than `--reach` plus `--lead` leaves its group.
 - If convoy is held up for 250 ms during a look, it looks again, just once. It begins no pause once 250 ms have passed since a look began. So if every look takes that long, as it may with tens of thousands of threads, nobody is paused.
@@ -36,4 +40,4 @@
 - A process that convoy may not look at is passed over, and one that it may not signal is grouped but never paused.
 - New readers are found within about 250 ms, or a few seconds on a machine with tens of thousands of open files. A known reader's new descriptors are found within about 250 ms even there, unless it's the readers that have so many.
 - Reads are the kernel's counts for each process, from when it's found, while it has a watched file open. They include its other files, and leave out its children and whatever it read after the last look at it. If a thread ends and a child is waited for between the same two looks, what that thread read since the first is left out too.
-- While the report's output is blocked, nobody is paced, and the guard ends any pause on time. If the output is closed, or the guard turns out to be gone when a pause is to begin, convoy releases everyone, prints the totals if it can, and exits with 1.
+- While the report's output is blocked, nobody is paced, and the guard ends any pause on time. A request to stop then takes 5 s, and the totals are lost. If the output is closed, or the guard turns out to be gone when a pause is to begin, convoy releases everyone, prints the totals if it can, and exits with 1.
