@@ -2,14 +2,7 @@
 
 ## Open questions about the spec
 - **Should a job be paused if that could kill it?** Linux hangs up on a job that's stopped at the moment when the shell or script that started it exits, unless it was started with `setsid` or `nohup`. Such jobs are paused anyway. Sparing them would leave ordinary background jobs unpaced.
-- **What is a "delay allowance"?** It's taken to be the total time that one process may be held, over all of its pauses, groups and files. It isn't refilled. Each single pause has a shorter limit of its own.
 - **May two convoys watch one file?** Nothing prevents it. Each keeps its own allowances, so a reader can be held for both, and with `--until-done` each waits for the other to close the file. Refusing the second would take a lock somewhere that all users can write.
-- **Must readers that use `pread` or `mmap` be paced?** They move no offset, so they aren't. It would take tracing them, or changing them.
-- **Is skipping forward a kind of reading?** It counts toward a reader's speed. So after a long skip, its companions can be split off as slow until its speed has settled. The alternative is to measure speed by the bytes read, which include those of other files.
-- **Which programs may be paused?** Any process that's reading a file that the operator names, unless the operator lists the processes too. Readers of other files are never touched.
-- **When has a reader "changed files", if it keeps the old one open?** When a look finds that its offset there has stood still, and its offset in another watched file has moved. Just opening the other file isn't a change, and nor is moving in both between two looks. So a program that takes slower turns between two watched files leaves its group at each turn. To pace that one, watch only one of them.
-  One that goes on to an unwatched file only leaves when it stalls. Counting those files too would drop a detector whenever it read a side file.
-- **Where is a reader that moves two descriptors in one file?** At the rear one, if they're more than `--lead` apart, so that the rearmost reader isn't paused. The price is that a leader isn't paced if it keeps reading an index through a second descriptor, or has inherited a slower reader's. A descriptor only counts once it has been seen to move, so until then the reader can be paused for the front one.
 
 ## Rules that must always hold
 1. The rearmost reader in a group is never paused.
@@ -21,6 +14,15 @@
 7. If the operator lists processes, no other is paused.
 
 ## Other rules that a user would notice
+The owner has settled these six:
+- The delay allowance is the total time that one process may be held, over all of its pauses, groups and files. It isn't refilled. Each single pause has a shorter limit of its own.
+- Any process that's reading a file that the operator names may be paused, unless another rule spares it. Readers of other files are never touched.
+- A reader that keeps the old file open has changed files when a look finds that its offset there has stood still, and its offset in another watched file has moved. Just opening the other file isn't a change, and nor is moving in both between two looks. So a program that takes slower turns between two watched files leaves its group at each turn. To pace that one, watch only one of them. One that goes on to an unwatched file only leaves when it stalls.
+- A reader that moves two descriptors in one file is at the rear one, if they're more than `--lead` apart. So a leader isn't paced if it keeps reading an index through a second descriptor, or has inherited a slower reader's. A descriptor only counts once it has been seen to move, so until then the reader can be paused for the front one.
+- A forward skip counts toward a reader's speed. So after a long skip, its companions can be split off as slow until its speed has settled.
+- Readers that use `pread` or `mmap` are only measured.
+
+The rest:
 - A reader is a process. If it has several descriptors on watched files, the first to move is followed until it's closed, goes backward or stalls, or the reader changes files. If another descriptor on the same file moves more than `--lead` behind it, that's a backward seek, and that one is followed instead.
 - Only read-only descriptors count, so a program that's writing the file is never paused for it.
 - Files are told apart by device and inode. A hard link is the same file and a copy isn't. Convoy holds each file open, and stays with it if its name is given to another.
