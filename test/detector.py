@@ -7,6 +7,8 @@ Unless CACHE_MIB is 0, it drops what's that far behind it from the disk cache, a
 It obeys these lines on its standard input: `seek OFFSET`, `sleep MS`, `open FILE`, and
 `also-open FILE`, which moves to that file without closing the old one. After `hand over`, its main
 thread ends and another reads on.
+
+It writes its process id to NAME.pid, and makes NAME.done if it reaches the end of the file.
 """
 import ctypes
 import os
@@ -18,6 +20,8 @@ name, path, tile_kib, sleep_ms, cache_mib = sys.argv[1:]
 tile, cache = int(tile_kib) << 10, int(cache_mib) << 20
 with open("/proc/self/comm", "w") as comm:
     comm.write(name)
+with open(f"{name}.pid", "w") as pid:
+    pid.write(str(os.getpid()))
 
 
 def scan(file, sleep):
@@ -43,6 +47,8 @@ def scan(file, sleep):
             ctypes.CDLL(None).pthread_exit(None)
         else:
             sleep = float(value) / 1000
+    else:
+        open(f"{name}.done", "w").close()
 
 
 first_file = os.open(path, os.O_RDONLY)

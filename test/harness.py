@@ -3,6 +3,7 @@ import contextlib
 import fcntl
 import os
 import re
+import shlex
 import signal
 import subprocess
 import sys
@@ -11,10 +12,11 @@ import threading
 import time
 
 DETECTOR = os.path.join(os.path.dirname(os.path.abspath(__file__)), "detector.py")
-_started = []
+STRIP_SIZE = 1 << 32
+_cleanup = contextlib.ExitStack()
 
 
-def sparse_file(path, size=1 << 32):
+def sparse_file(path, size=STRIP_SIZE):
     with open(path, "wb") as file:
         file.truncate(size)
 
@@ -36,19 +38,27 @@ def is_stopped(pid):
         return stat.read().rpartition(") ")[2].startswith("T")
 
 
+def start(command, **options):
+    """Starts a process that ends with the scenario."""
+    process = subprocess.Popen(command, **options)
+    _cleanup.callback(process.wait)
+    _cleanup.callback(process.kill)
+    return process
+
+
+def take_terminal(terminal):
+    os.setsid()
+    fcntl.ioctl(terminal, termios.TIOCSCTTY, 0)
+
+
 class Detector:
     def __init__(self, name, path, tile_kib, sleep_ms=20, cache_mib=0, terminal=None):
-        def take_terminal():
-            os.setsid()
-            fcntl.ioctl(terminal, termios.TIOCSCTTY, 0)
-
-        setup = None if terminal is None else take_terminal
+        setup = None if terminal is None else lambda: take_terminal(terminal)
         command = [sys.executable, DETECTOR, name, path, str(tile_kib), str(sleep_ms), str(cache_mib)]
-        self.process = subprocess.Popen(command, stdin=subprocess.PIPE, bufsize=0, preexec_fn=setup)
+        self.process = start(command, stdin=subprocess.PIPE, bufsize=0, preexec_fn=setup)
         self.pid = self.process.pid
         self.label = f"{name}[{self.pid}]"
         self.stops, self.held = 0, 0.0
-        _started.append(self.process)
         threading.Thread(target=self._note_pauses, daemon=True).start()
         wait_until(lambda: name_of(self.pid) == name, f"{name} to start")
 
@@ -77,12 +87,58 @@ class Detector:
             return int(info.readline().split()[1])
 
 
+class Prompt:
+    """An interactive bash, on a terminal of its own."""
+
+    def __init__(self):
+        keyboard, terminal = os.openpty()
+        self.keyboard = _cleanup.enter_context(open(keyboard, "wb", buffering=0))
+        self.process = start(
+            ["bash", "--norc", "--noediting", "-i"],
+            stdin=terminal,
+            stdout=terminal,
+            stderr=terminal,
+            env={**os.environ, "HISTFILE": ""},
+            preexec_fn=lambda: take_terminal(terminal),
+        )
+        os.close(terminal)
+
+    def type(self, line):
+        self.keyboard.write(f"{line}\n".encode())
+
+    def close_terminal(self):
+        self.keyboard.close()
+        self.process.wait(10)
+
+
+class ShellDetector:
+    """A detector for a shell to start, by `command`. It ends with the scenario, as its input does."""
+
+    def __init__(self, name, path, tile_kib):
+        self.name = name
+        for suffix in ["in", "pid", "done"]:
+            with contextlib.suppress(FileNotFoundError):
+                os.remove(f"{name}.{suffix}")
+        os.mkfifo(f"{name}.in")
+        self.input = _cleanup.enter_context(open(f"{name}.in", "r+b", buffering=0))
+        self.command = shlex.join([sys.executable, DETECTOR, name, path, str(tile_kib), "20", "0"]) + f" < {name}.in"
+
+    def wait_for_start(self):
+        wait_until(lambda: os.path.exists(f"{self.name}.pid") and os.path.getsize(f"{self.name}.pid"), self.name)
+        with open(f"{self.name}.pid") as pid:
+            self.pid = int(pid.read())
+        self.label = f"{self.name}[{self.pid}]"
+
+    def run_to_end(self):
+        self.input.write(f"seek {STRIP_SIZE - (1 << 20)}\n".encode())
+        wait_until(lambda: os.path.exists(f"{self.name}.done"), f"{self.name} to reach its end")
+
+
 class Convoy:
     def __init__(self, arguments, **options):
         with open("report", "wb") as report:
             command = [os.environ["PROGRAM"], *arguments.split()]
-            self.process = subprocess.Popen(command, **{"stdout": report, **options})
-        _started.append(self.process)
+            self.process = start(command, **{"stdout": report, **options})
 
     def report(self):
         with open("report") as report:
@@ -117,7 +173,4 @@ def scenario(function):
             print(report.read())
         raise
     finally:
-        while _started:
-            process = _started.pop()
-            process.kill()
-            process.wait()
+        _cleanup.close()
