@@ -20,17 +20,22 @@ pub fn run(
   pid: Int,
   state: Str = "R",
   parent: Int = 1,
+  group: Int = 70,
+  session: Int = 70,
   foreground: Int = -1,
   start_time: Int = 5,
   threads: Int = 1,
 ) {
   io.make_folders("/proc/{pid}/fdinfo")
+  family = "{parent} {group} {session}"
   counters = "0 ".repeat(11)
   put(
     "/proc/{pid}/stat",
-    "{pid} (p{pid}) {state} {parent} 70 70 0 {foreground} {counters}{threads} 0 {start_time} 0\n",
+    "{pid} (p{pid}) {state} {family} 0 {foreground} {counters}{threads} 0 {start_time} 0\n",
   )
 }
+
+pub fn boot() { run(1, parent: 0, group: 1, session: 1) }
 
 // Has a process open a file. Like Linux before 5.14, this gives no inode in fdinfo.
 pub fn open(pid: Int, descriptor: Int, file: Path, offset: Int = 0, flags: Str = "0100000") {

@@ -50,15 +50,22 @@ fn plan_for_strip() -> Plan {
   }
 }
 
-// Returns whether the session ended well.
-fn pace_for(time: Duration, freezes: [(Int, Duration)] = []) -> Bool {
+fn start_readers() {
+  machine.boot()
   machine.put("/strip", "pixels")
   for pid in [10, 11] {
     machine.run(pid)
     machine.open(pid, 3, "/strip")
   }
+}
 
-  plan = plan_for_strip()
+fn pace_for(time: Duration, freezes: [(Int, Duration)] = []) -> Bool {
+  start_readers()
+  run_for(time, plan_for_strip(), freezes)
+}
+
+// Returns whether the session ended well.
+fn run_for(time: Duration, plan: Plan, freezes: [(Int, Duration)] = []) -> Bool {
   with Clock = WorldClock { start: Clock.monotonic(), freezes: Map.of_pairs(freezes) } {
     (ended_well, _) = tasks.race(
       () => {
@@ -166,4 +173,62 @@ test "a session is done just when nobody has the file open, whoever opened it la
   })
 
   expect is_done == closes
+}
+
+table Place | group: Int | session: Int {
+  shell     | 20         | 20
+  job       | 21         | 20
+  detached  | 22         | 22
+}
+
+type Elder = Int where 0 <= it < 5
+data Relative { place: Place, parent: Elder, has_exited: Bool }
+type Family = List<Relative> where 1 <= it.size <= 5
+
+// The parent is an earlier member of the family, or else process 1.
+fn parent_in(family: [Relative], at: Int) -> Int? {
+  parent = family[at].parent
+  if parent < at and not family[parent].has_exited { parent } else { none }
+}
+
+fn is_orphaned(family: [Relative], place: Place) -> Bool {
+  for at, member in family {
+    if member.place != place or member.has_exited { continue }
+    parent = family[parent_in(family, at) else continue]
+    if parent.place != place and parent.place.session == place.session { return false }
+  }
+
+  true
+}
+
+// Linux hangs up on a group that has a stopped member, when an exit orphans it.
+fn could_die_if_stopped(take family: List<Relative>, victim: Int) -> Bool {
+  place = family[victim].place
+  for at in 0..family.size {
+    if at == victim or is_orphaned(family, place) { continue }
+    family[at].has_exited = true
+    if is_orphaned(family, place) { return true }
+  }
+
+  false
+}
+
+test "the leader is paused just if nobody's exit could kill it" (drawn: Family, which: Elder) {
+  var family: List<Relative> = copy drawn
+  leader = which % family.size
+  family[leader].has_exited = false
+  start_readers()
+  pids = List.filled_by(family.size, at => if at == leader { 11 } else { 30 + at })
+  for at, member in family {
+    machine.run(
+      pids[at],
+      state: if member.has_exited { "Z" } else { "S" },
+      parent: parent_in(family, at).map(parent => pids[parent]) else 1,
+      group: member.place.group,
+      session: member.place.session,
+    )
+  }
+
+  expect run_for(1s, plan_for_strip())
+  expect signals_to(11).has(:stop) == not could_die_if_stopped(family, leader)
 }
