@@ -1,7 +1,7 @@
 # Notes
 
 ## Open questions about the spec
-- **Should a job be paused if that could kill it?** Linux hangs up on a job that's stopped at the moment when the shell or script that started it exits, unless it was started with `setsid` or `nohup`. Such jobs are paused anyway. Sparing them would leave ordinary background jobs unpaced.
+- **Should a reader that was started with `setsid` be paused when /proc hides other processes?** That happens under `hidepid`, unless convoy runs as root. A hidden process could be any reader's tie, so nobody is paused there. Trusting a session's first group would pace them, at a small risk.
 - **May two convoys watch one file?** Nothing prevents it. Each keeps its own allowances, so a reader can be held for both, and with `--until-done` each waits for the other to close the file. Refusing the second would take a lock somewhere that all users can write.
 
 ## Rules that must always hold
@@ -12,6 +12,7 @@
 5. Nobody is left paused, even if this program is killed or frozen.
 6. A reader is only paused for being too far ahead of its own group.
 7. If the operator lists processes, no other is paused.
+8. No job is ever paused.
 
 ## Other rules that a user would notice
 The owner has settled these six:
@@ -36,6 +37,9 @@ The rest:
 - If convoy is over 25 ms late to end a pause, and the reader is running or gone, the guard is taken to have ended it 25 ms after it was due. If the reader is still stopped, the whole time is charged and reported.
 - A pause also ends after two thirds of the time that the rest of the group would take to reach the leader, at their measured speeds. The report gives that as "time is up".
 - A reader runs for at least 20 ms between pauses.
+- A reader is a job while any process in its process group has a parent in the same session but in another group. A process that has exited doesn't count, even if nobody has waited for it yet.
+- Convoy can't tell whether a reader is a job if /proc hides any process, or if the reader's group or a member's parent may be in its session but outside convoy's container.
+- A pause ends when the reader is found to have become a job, or when convoy can no longer tell. The report gives that as "it may have become a job".
 - A reader that someone else has stopped isn't paused or continued. But a stop that's sent during one of convoy's pauses ends with that pause.
 - `--pid` means the process that has that id when convoy starts, and not a later one that's given it. A thread's id is refused.
 - `--until-done` waits for a first reader, unless every process that `--pid` lists has exited. It then ends as soon as a whole search finds nobody with a watched file open, even if another program is about to open one.

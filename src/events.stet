@@ -6,7 +6,7 @@ import ./tallies { Tally }
 pub type Departure = broke(Break) | too_slow | out_of_reach | exited
 
 // Why a pause ended.
-pub type Release = caught_up | time_up | left_group | exited | shutting_down
+pub type Release = caught_up | time_up | left_group | may_be_job | exited | shutting_down
 
 pub type Change =
   | joined(GroupId)

@@ -6,6 +6,7 @@ import tasks
 import unix { FakeProcess, FileControl, FileInfo, Process, ProcessControl }
 import ./brakes { Guard }
 import ./machine { FakeGuard }
+import ./readers { Standing }
 import ./scans { Cursor, FileId }
 
 const tuning = Policy {
@@ -36,6 +37,7 @@ data Program {
   left_open: List<Cursor> = [],  // on files that it has moved on from
   parent: Size? = none,          // whose descriptor it has inherited, and doesn't use
   start_time: Int = 0,
+  standing: Standing = :free,
   stopped_for: Duration? = none,
   held: Duration = 0s,
   idle: Duration = 0s,
@@ -82,7 +84,12 @@ fn Program.move_on(edit self) {
 fn World.sightings(self) -> Map<ProcessId, Sighting> {
   var sightings = Map<ProcessId, Sighting>()
   for at, program in @programs {
-    var sighting = Sighting { name: "p{at}", cursors: program.left_open }
+    var sighting = Sighting {
+      name: "p{at}",
+      standing: program.standing,
+      cursors: program.left_open,
+    }
+
     if program.stopped_for is not none { sighting.condition = :stopped }
     if program.parent is some(parent) and @programs[parent].cursor() is some(inherited) {
       sighting.cursors.push(Cursor { ..inherited, descriptor: 0 })
@@ -97,7 +104,9 @@ fn World.sightings(self) -> Map<ProcessId, Sighting> {
 
 fn World.deliver_signals(edit self) {
   for sent in Process.sent_signals {
-    @programs[sent.pid - 10].stopped_for = if sent.what is :stop { 0s } else { none }
+    edit program = @programs[sent.pid - 10]
+    if sent.what is :stop { expect program.standing is :free }
+    program.stopped_for = if sent.what is :stop { 0s } else { none }
   }
 
   Process.sent_signals.clear()
@@ -120,7 +129,7 @@ fn World.check_rules(self) {
       if other.offset < program.offset { is_rearmost = false }
     }
 
-    if is_rearmost { expect program.stopped_for is none }
+    if is_rearmost or program.standing is :job | :hidden { expect program.stopped_for is none }
     expect program.held <= @fleet.policy.allowance
     if program.has_broken_scan or program.idle >= tuning.stall { expect numbers[at] == 0 }
 
@@ -271,6 +280,7 @@ type Mishap =
   | move_on
   | start_over
   | restart
+  | become(Standing)
 
 type Mishaps = List<(Who, Mishap)> where it.size <= 24
 
@@ -295,6 +305,7 @@ test "the rules hold whatever the programs do" (mishaps: Mishaps) {
         program.has_broken_scan = true
       }
       :move_on => program.move_on()
+      :become(standing) => program.standing = standing
       :start_over => if program.file is some(file) and program.offset - 1 > tuning.lead {
         program.also_open(file)
       }

@@ -1,9 +1,10 @@
 // Finds the processes that have a watched file open, and looks at each of them.
 import io
 import unix { Process }
+import ./jobs
 import ./meters { Counters, Reads, Whole }
 import ./procfs { Status }
-import ./readers { Condition, Pid, ProcessId, Sighting }
+import ./readers { Condition, Pid, ProcessId, Sighting, Standing }
 import ./scans { Cursor, FileId }
 
 // Searching a whole machine takes a while, so it's done a slice at a time between looks.
@@ -188,7 +189,12 @@ spec fn was_seen_gone(process: ProcessId) -> Bool {
 }
 
 // None if the process has exited.
-fn look_again(process: ProcessId, last: Sighting, files: [FileId]) -> Sighting? {
+fn look_again(
+  process: ProcessId,
+  last: Sighting,
+  standing: Standing,
+  files: [FileId],
+) -> Sighting? {
   at_first = try live_status(process)
   thread = at_first.stand_in else process.pid
   var cursors = cursors_among(thread, last.cursors.map(cursor => cursor.descriptor), files)
@@ -212,7 +218,7 @@ fn look_again(process: ProcessId, last: Sighting, files: [FileId]) -> Sighting? 
     found.whole = none
   }
 
-  Sighting { name: status.name, condition: condition_of(status), cursors, counters }
+  Sighting { name: status.name, condition: condition_of(status), standing, cursors, counters }
 }
 
 // Looks at each process that has been found, and hasn't exited.
@@ -221,10 +227,13 @@ pub fn Lookout.look(edit self) -> Map<ProcessId, Sighting> {
   claim every process, _ in old @known { @known.has(process) or was_seen_gone(process) }
   claim if succeeds { identical(result, @known) }
 
+  processes = unless_hidden(() => some(jobs.census()))
   var sightings = Map<ProcessId, Sighting>()
   for process, last in @known {
+    standing = processes.map(found => jobs.standing_of(process.pid, found)) else :hidden
+
     // A process that's only hidden is kept, or it would come back with a new allowance.
-    sighting = look_again(process, last, @files) catch e {
+    sighting = look_again(process, last, standing, @files) catch e {
       if is_own_trouble(e) { fail e }
       Sighting { name: last.name, cursors: [] }
     }

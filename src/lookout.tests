@@ -232,3 +232,72 @@ test "a process's reads are measured once more after it closes the file, and the
     expect lookout.look().map((_, seen) => seen.counters is not none) == [is_measured]
   }
 }
+
+// Process 10 is a shell, and has started the script 11, which has started the reader 12.
+fn watch_a_job() -> Lookout {
+  var lookout = watch()
+  machine.boot()
+  run(10, group: 10)
+  run(11, parent: 10)
+  run(12, parent: 11)
+  open(12, 3, "/strip")
+  lookout.finish_search()
+  lookout
+}
+
+fn Lookout.standings(edit self) -> List<Standing> {
+  _ = tasks.sleep(25ms)
+  @look().map((_, seen) => seen.standing)
+}
+
+test "a reader is a job until its script has exited, whether or not that's been waited for" {
+  var lookout = watch_a_job()
+  expect lookout.standings() == [:job]
+  run(12)  // It's been adopted, as when a subshell started it.
+  expect lookout.standings() == [:job]
+  run(11, state: "Z", parent: 10, threads: 2)
+  io.make_folders("/proc/11/task")
+  expect lookout.standings() == [:job]
+
+  if each(false, true) { run(11, state: "Z", parent: 10) } else { io.remove_tree("/proc/11") }
+  expect lookout.standings() == [:free]
+}
+
+test "a reader that becomes a job is seen as one at the next look" {
+  var lookout = watch_a_job()
+  run(11)
+  run(13, parent: 10, group: 10)
+  expect lookout.standings() == [:free]
+  match each(0..3) {
+    0 => run(12, parent: 11, group: 12)
+    1 => run(11, group: 11)
+    else => run(each(13, 14), parent: 10)  // An old or a new process joins its group.
+  }
+
+  expect lookout.standings() == [:job]
+}
+
+test "a reader isn't taken to be free if its tie could be out of sight" {
+  var lookout = watch_a_job()
+  run(11)
+  match each(0..4) {
+    0 => io.remove_tree("/proc/1")
+    1 => Fs.denied.push("/proc/{each(1, 10, 11)}/stat")
+    2 => run(11, parent: 0, session: 0)
+    else => run(12, group: 0, session: 0)
+  }
+
+  expect lookout.standings() == [:hidden]
+}
+
+test "nor is one whose parent exits during the look" {
+  var lookout = watch_a_job()
+  if each(false, true) { run(11, state: "Z", parent: 10) } else { io.remove("/proc/11/stat") }
+  expect lookout.standings() == [:unchecked]
+}
+
+test "a session that began inside a container has no tie outside it" {
+  var lookout = watch_a_job()
+  run(12, parent: 0, group: 12, session: 12)
+  expect lookout.standings() == [:free]
+}

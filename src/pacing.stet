@@ -61,6 +61,7 @@ fn order_for(
 ) -> Order {
   if reader.allowance.pause is some(pause) {
     if reader.group is none { return :resume(:left_group) }
+    if reader.standing is :job | :hidden { return :resume(:may_be_job) }
     if lead <= policy.lead / 2 { return :resume(:caught_up) }
     return if now >= pause.until { :resume(:time_up) } else { :carry_on }
   }
@@ -72,7 +73,8 @@ fn order_for(
   // A stall only shows while a reader runs, so more pauses would hide it.
   if now - reader.last_move >= policy.stall { return :carry_on }
 
-  :pause(reader.allowance.next_pause(now, end_by) else return :carry_on)
+  pause = reader.allowance.next_pause(now, end_by) else return :carry_on
+  if reader.standing is :free { :pause(pause) } else { :carry_on }
 }
 
 pub fn release(

@@ -4,7 +4,7 @@ import tasks
 import unix { FakeProcess, FileControl, FileInfo, Process, ProcessControl, SignalKind }
 import ./brakes { Guard }
 import ./machine { FakeGuard }
-import ./readers { Condition, GroupId, ProcessId, Sighting }
+import ./readers { Condition, GroupId, ProcessId, Sighting, Standing }
 import ./scans { Cursor, FileId, Offset }
 
 const strip = FileId { device: 1, inode: 7 }
@@ -14,12 +14,16 @@ with Fs, Disk, FileInfo, FileControl = FakeDisk.new(),
   Guard = FakeGuard.new(),
   Process, ProcessControl = FakeProcess { live_pids: [10, 11, 12] }
 
-fn Reader.move_to(edit self, offset: Offset, condition: Condition = :running, ago: Duration = 0s) {
+fn Reader.move_to(
+  edit self,
+  offset: Offset,
+  condition: Condition = :running,
+  standing: Standing = :free,
+  ago: Duration = 0s,
+) {
   cursors: List<Cursor> = [Cursor { descriptor: 3, file: strip, offset }]
-  _ = @observe(Sighting { name: "r", condition, cursors }, Clock.monotonic() - ago, Policy {
-    ..tuning,
-    stall: 1h,
-  })
+  sighting = Sighting { name: "r", condition, standing, cursors }
+  _ = @observe(sighting, Clock.monotonic() - ago, Policy { ..tuning, stall: 1h })
 }
 
 // One group, whose pids count up from 10. Each member has been reading a byte a second.
@@ -82,6 +86,24 @@ test "a foreground job, or a process that someone else stopped, gets no signal" 
   var readers = group_at([100, 5000])
   readers[1].move_to(5001, each(Condition.stopped, Condition.foreground))
   expect signals(edit readers) == []
+}
+
+test "a leader is only paused once a look shows that it's not a job" {
+  var readers = group_at([100, 5000])
+  readers[0].move_to(101, standing: :job)
+  readers[1].move_to(5001, standing: each(Standing.job, Standing.hidden, Standing.unchecked))
+  expect signals(edit readers) == []
+  readers[1].move_to(5002)
+  expect signals(edit readers) == [(11, :stop)]
+}
+
+test "a pause ends if the reader may have become a job, but not just for want of a check" {
+  var readers = group_at([100, 5000])
+  expect signals(edit readers) == [(11, :stop)]
+  readers[1].move_to(5000, standing: :unchecked)
+  expect signals(edit readers) == []
+  readers[1].move_to(5000, standing: each(Standing.job, Standing.hidden))
+  expect signals(edit readers) == [(11, :cont)]
 }
 
 test "a process that may not be signaled isn't tried again" {

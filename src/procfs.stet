@@ -12,6 +12,7 @@ pub data Status {
   state: u8,
   parent: Int,
   process_group: Int,
+  session: Int,
   foreground_group: Int,  // of its terminal, or -1 if it has none
   child_faults: Int,      // the minor page faults of the children that it has waited for
   threads: Int,           // counting the main one, even if it has ended
@@ -34,6 +35,7 @@ fn parse_status(line: [u8]) -> Status? {
     state: try fields[0].first(),
     parent: try fields[1].to_int(),
     process_group: try fields[2].to_int(),
+    session: try fields[3].to_int(),
     foreground_group: try fields[5].to_int(),
     child_faults: try fields[8].to_int(),
     threads: try fields[17].to_int(),
@@ -123,12 +125,13 @@ pub fn cursor(pid: Pid, descriptor: Int, files: [FileId]) -> Cursor? {
 }
 
 test "a name can't disguise the fields after it" {
-  line = "77 (a) Z 1 (b) T 70 75 70 34816 75 4194304 147 9 1 0 0 0 0 0 20 0 1 0 36111 2990080 420\n"
+  line = "77 (a) Z 1 (b) T 70 75 68 34816 75 4194304 147 9 1 0 0 0 0 0 20 0 1 0 36111 2990080 420\n"
   expect parse_status(line) == Status {
     name: "a) Z 1 (b",
     state: 'T',
     parent: 70,
     process_group: 75,
+    session: 68,
     foreground_group: 75,
     child_faults: 9,
     threads: 1,

@@ -18,10 +18,18 @@ pub type Condition =
   | stopped     // by a signal or a debugger
   | foreground  // a shell's foreground job, which would lose its terminal if it stopped
 
+// Whether a process is a shell's job, which could be killed if it was paused.
+pub type Standing =
+  | free
+  | job
+  | hidden     // /proc doesn't show enough to tell
+  | unchecked  // this look didn't settle it
+
 // What one look at a process found.
 pub data Sighting {
   name: Text,
   condition: Condition = :running,
+  standing: Standing = :unchecked,
   cursors: List<Cursor>,  // those on watched files
   counters: Counters? = none,
 }
@@ -30,6 +38,7 @@ pub type Reader {
   pub readonly process: ProcessId,
   pub readonly name: Text,
   pub readonly condition: Condition = :running,
+  pub readonly standing: Standing = :unchecked,
   pub readonly tracker: Tracker,
   pub readonly group: GroupId? = none,
   pub allowance: Allowance,
@@ -75,16 +84,18 @@ pub spec fn Reader.continues(self, earlier: Reader) -> Bool {
 pub spec fn Reader.is_seen_as(self, earlier: Reader) -> Bool {
   @process == earlier.process
     and @condition == earlier.condition
+    and @standing == earlier.standing
     and identical(@tracker, earlier.tracker)
 }
 
 // Whether it's in no group, and has to have its speed measured before it can join one.
 pub spec fn Reader.is_newcomer(self) -> Bool { @group is none and @speed() is none }
 
-// Whether its condition, file and offset are those that a look found.
+// Whether its condition, standing, file and offset are those that a look found.
 pub spec fn Reader.agrees_with(self, sightings: Map<ProcessId, Sighting>) -> Bool {
   sightings.get(@process) is some(seen)
     and @condition == seen.condition
+    and @standing == seen.standing
     and if @tracker.scan is some(scan) { seen.cursors.has(scan.cursor) }
 }
 
@@ -111,6 +122,7 @@ pub fn Reader.observe(edit self, sighting: Sighting, now: MonotonicTime, policy:
   ran = @running_time(now)
   @name = sighting.name
   @condition = sighting.condition
+  @standing = sighting.standing
   @meter.record(sighting.counters)
   @last_look = now
   @held_at_last_look = @allowance.held(now)

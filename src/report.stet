@@ -34,6 +34,7 @@ table release_text(release: Release) -> Str {
   :caught_up     => "the rear caught up"
   :time_up       => "time is up"
   :left_group    => "it left its group"
+  :may_be_job    => "it may have become a job"
   :exited        => "it exited"
   :shutting_down => "convoy is stopping"
 }

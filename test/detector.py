@@ -18,10 +18,6 @@ import threading
 
 name, path, tile_kib, sleep_ms, cache_mib = sys.argv[1:]
 tile, cache = int(tile_kib) << 10, int(cache_mib) << 20
-with open("/proc/self/comm", "w") as comm:
-    comm.write(name)
-with open(f"{name}.pid", "w") as pid:
-    pid.write(str(os.getpid()))
 
 
 def scan(file, sleep):
@@ -53,4 +49,8 @@ def scan(file, sleep):
 
 first_file = os.open(path, os.O_RDONLY)
 os.posix_fadvise(first_file, 0, 0, os.POSIX_FADV_RANDOM)  # Read-ahead would blur the measurements.
+with open("/proc/self/comm", "w") as comm:
+    comm.write(name)
+with open(f"{name}.pid", "w") as pid:
+    pid.write(str(os.getpid()))
 scan(first_file, float(sleep_ms) / 1000)

@@ -52,8 +52,10 @@ def take_terminal(terminal):
 
 
 class Detector:
+    """A detector in a session of its own, so that it isn't a job."""
+
     def __init__(self, name, path, tile_kib, sleep_ms=20, cache_mib=0, terminal=None):
-        setup = None if terminal is None else lambda: take_terminal(terminal)
+        setup = os.setsid if terminal is None else lambda: take_terminal(terminal)
         command = [sys.executable, DETECTOR, name, path, str(tile_kib), str(sleep_ms), str(cache_mib)]
         self.process = start(command, stdin=subprocess.PIPE, bufsize=0, preexec_fn=setup)
         self.pid = self.process.pid
