@@ -15,6 +15,7 @@ pub type Change =
   | resumed(held: Duration, Release)
   | used_up_allowance
   | refused_signal
+  | spared
   | summed_up(Tally, has_scanned: Bool)
 
 pub data Event { name: Text, pid: Pid, change: Change }

@@ -269,6 +269,31 @@ test "the totals are what the programs went through, even after one exits" {
   expect world.log.any(event => event.pid == 12 and event.change is :summed_up(_, true))
 }
 
+fn World.spared(self) -> List<Int> {
+  @log.filter(event => event.change is :spared).map(event => Int(event.pid))
+}
+
+test "a job is reported once, when it would first have been paused" {
+  var world = world_of([4, 5])
+  for edit program in world.programs { program.standing = :job }
+  world.run(900ms)
+  expect world.groups() == [1, 1] and world.spared() == []
+  for standing in [Standing.job, :free, :job] {
+    world.programs[1].standing = standing
+    world.run(2s)
+    expect world.spared() == [11]
+  }
+
+  expect world.programs[1].held > 0s
+}
+
+test "a job that has no allowance isn't reported, since it wouldn't have been paused" {
+  var world = world_of([4, 5], Policy { ..tuning, allowance: 0s })
+  world.programs[1].standing = :job
+  world.run(3s)
+  expect world.spared() == []
+}
+
 type Who = Int where 0 <= it < 4
 type Speed = Int where 0 <= it <= 9
 

@@ -49,7 +49,7 @@ fn time_in_front(reader: Reader, readers: [Reader]) -> Duration {
   longest
 }
 
-type Order = carry_on | pause(Pause) | resume(Release)
+type Order = carry_on | pause(Pause) | spare | resume(Release)
 
 // A leader is held until half of its lead is gone, so that it isn't paused again at once.
 fn order_for(
@@ -74,7 +74,11 @@ fn order_for(
   if now - reader.last_move >= policy.stall { return :carry_on }
 
   pause = reader.allowance.next_pause(now, end_by) else return :carry_on
-  if reader.standing is :free { :pause(pause) } else { :carry_on }
+  match reader.standing {
+    :free => :pause(pause)
+    :job => :spare
+    :hidden | :unchecked => :carry_on
+  }
 }
 
 pub fn release(
@@ -106,6 +110,11 @@ fn hold(
       log.push(events.about(reader, :refused_signal))
     }
   }
+}
+
+fn spare(edit reader: Reader, edit log: List<Event>) {
+  if not reader.was_spared { log.push(events.about(reader, :spared)) }
+  reader.was_spared = true
 }
 
 // Pauses and resumes readers, going by where they were at the look that began at `seen_at`.
@@ -140,6 +149,7 @@ pub fn pace(edit readers: [Reader], policy: Policy, seen_at: MonotonicTime, edit
     match order_for(readers[at], lead, policy, Clock.monotonic(), end_by) {
       :carry_on => {}
       :pause(pause) => hold(edit readers[at], pause, lead, seen_at, edit log)
+      :spare => spare(edit readers[at], edit log)
       :resume(why) => release(edit readers[at], why, edit log)
     }
   }

@@ -44,6 +44,7 @@ pub type Reader {
   pub allowance: Allowance,
   pub readonly meter: Meter,
   pub refuses_signals: Bool = false,
+  pub was_spared: Bool = false,  // a pause, for being a job
   pub readonly slow_for: Duration = 0s,
   pub readonly has_scanned: Bool = false,
   pub readonly last_move: MonotonicTime,  // the latest look that found it at a new offset

@@ -1,7 +1,7 @@
 // Words what happened, a line at a time.
 import printf
 import ./events { Departure, Event, Release }
-import ./readers { Condition, GroupId, Reader }
+import ./readers { Condition, GroupId, Reader, Standing }
 import ./scans { FileId }
 import ./tallies { Tally }
 
@@ -49,11 +49,13 @@ pub fn totals_line(heading: Str, tally: Tally) -> Text {
   "{heading}: {tally.readers.with_noun("reader", "readers")}, {tally_text(tally)}"
 }
 
-table state_text(is_paused: Bool, condition: Condition) -> Str {
-  true  | _           => ", paused"
-  false | :running    => ""
-  false | :stopped    => ", stopped"
-  false | :foreground => ", a foreground job that can't be paused"
+table state_text(is_paused: Bool, condition: Condition, standing: Standing) -> Str {
+  true  | _           | _                   => ", paused"
+  false | :stopped    | _                   => ", stopped"
+  false | :foreground | _                   => ", a foreground job that can't be paused"
+  false | :running    | :job                => ", a job that won't be paused"
+  false | :running    | :hidden             => ", perhaps a job, so it won't be paused"
+  false | :running    | :free or :unchecked => ""
 }
 
 data Member { group: GroupId, offset: Int, text: Text }
@@ -63,7 +65,7 @@ fn as_member(reader: Reader) -> Member? {
   offset = reader.offset() else panic("a member is scanning")
   speed = reader.speed() else panic("a member's speed is known")
   per_second = size(speed.to_int_clamped(0, Int.max_value()))
-  state = state_text(reader.is_paused(), reader.condition)
+  state = state_text(reader.is_paused(), reader.condition, reader.standing)
   text = "{label(reader.name, reader.process.pid)} at {size(offset)} ({per_second}/s{state})"
   Member { group, offset, text }
 }
@@ -84,6 +86,7 @@ pub fn event_line(event: Event, names: FileNames) -> Text {
     :resumed(held, why) => "resumes after {seconds(held)}: {release_text(why)}"
     :used_up_allowance => "has used up its allowance, and won't be paused again"
     :refused_signal => "may not be signaled, and won't be paused"
+    :spared => "is a shell's job, and won't be paused: start it with setsid, or give --pause-jobs"
     :summed_up(tally, true) => "in all: {tally_text(tally)}"
     :summed_up(tally, false) => "in all: {tally_text(tally)}; its offset was never seen to advance"
   }

@@ -17,6 +17,7 @@ test line {
   :left(first, :broke(:stalled)) => "cloud[41] leaves group 1: it stalled"
   :paused(3 << 20)               => "cloud[41] is paused, 3.0 MiB ahead"
   :resumed(1250us, :caught_up)   => "cloud[41] resumes after 0.001s: the rear caught up"
+  :spared                        => "cloud[41] is a shell's job, and won't be paused: start it with setsid, or give --pause-jobs"
 }
 
 test "a process's name can't forge a line" {
@@ -59,4 +60,10 @@ test "groups are listed in order, each from its rear" {
     "group 1 on strip.raw: r[8] at 400 B (200 B/s), r[6] at 600 B (300 B/s)",
     "group 2 on strip.raw: r[5] at 20 B (10 B/s)",
   ]
+}
+
+test state_text {
+  false, :running, :job    => ", a job that won't be paused"
+  false, :running, :hidden => ", perhaps a job, so it won't be paused"
+  false, :foreground, :job => ", a foreground job that can't be paused"
 }

@@ -4,6 +4,8 @@ import time
 
 from harness import Convoy, Prompt, ShellDetector, is_stopped, scenario, sparse_file
 
+JOB_LINE = " is a shell's job, and won't be paused: start it with setsid, or give --pause-jobs\n"
+JOB_MARK = ", a job that won't be paused)"
 sparse_file("strip")
 
 
@@ -31,12 +33,25 @@ def sees_a_stop(*detectors, seconds=3):
 @scenario
 def detectors_outlive_the_script_that_started_them():
     prompt, cloud, crop = start_at_prompt("sh start.sh &", script="{cloud} & {crop} & wait")
-    Convoy("strip --lead 8M --reach 32M")
+    convoy = Convoy("strip --lead 8M --reach 32M")
     was_stopped = sees_a_stop(cloud, crop)
+    convoy.wait_for(cloud.label + JOB_LINE)
     prompt.type("kill $!")  # This ends the script alone.
     for detector in [cloud, crop]:
         detector.run_to_end()
-    assert not was_stopped
+    assert not was_stopped and convoy.report().count(JOB_LINE) == 1
+
+
+@scenario
+def a_job_is_paced_once_its_script_has_gone():
+    # Cloud's own parent exits at once, so it's only tied through another member of its group.
+    prompt, cloud, _ = start_at_prompt("sh start.sh &", script="({cloud} &); {crop} & wait")
+    convoy = Convoy("strip --lead 8M --reach 256M")
+    convoy.wait_for(cloud.label + JOB_LINE)
+    assert "is paused" not in convoy.report()
+    prompt.type("kill $!")
+    assert sees_a_stop(cloud, seconds=5)
+    cloud.run_to_end()
 
 
 @scenario
@@ -48,3 +63,23 @@ def detectors_under_nohup_outlive_their_terminal():
     for detector in [cloud, crop]:
         detector.run_to_end()
     assert not was_stopped
+
+
+@scenario
+def a_leader_under_setsid_is_paused_for_a_job():
+    prompt, cloud, crop = start_at_prompt("setsid {cloud} & {crop} &")
+    convoy = Convoy("strip --lead 8M --reach 32M --status 200ms")
+    convoy.wait_for_group(cloud, crop)
+    convoy.wait_for(f"{JOB_MARK}, {cloud.label}")
+    assert sees_a_stop(cloud, seconds=20) and JOB_LINE not in convoy.report()
+    prompt.close_terminal()
+    cloud.run_to_end()
+
+
+@scenario
+def a_foreground_job_keeps_its_own_mark_and_gets_no_line():
+    _, cloud, crop = start_at_prompt("{crop} & {cloud}")
+    convoy = Convoy("strip --lead 8M --reach 32M --status 200ms")
+    assert not sees_a_stop(cloud, crop)
+    convoy.wait_for(", a foreground job that can't be paused)")
+    assert JOB_LINE not in convoy.report()
