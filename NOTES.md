@@ -40,6 +40,7 @@ The rest:
 - A reader is a job while any process in its process group has a parent in the same session but in another group. A process that has exited doesn't count, even if nobody has waited for it yet.
 - Convoy can't tell whether a reader is a job if /proc hides any process, or if the reader's group or a member's parent may be in its session but outside convoy's container. The listing marks it ", perhaps a job, so it won't be paused", and it gets no line.
 - The first time that a job would have been paused, the report says that it's a shell's job, once for that process. The listing marks it ", a job that won't be paused". A foreground job keeps its own mark and gets no such line, but the children of a foreground script are ordinary jobs.
+- A pause only begins at a look that has itself checked for jobs. With the default interval, every look does, up to about 2,000 processes on the machine or 150 others in the readers' sessions. Beyond that the checks are up to a second apart, so a pause may begin that much later.
 - A pause ends when the reader is found to have become a job, or when convoy can no longer tell. The report gives that as "it may have become a job".
 - A reader that someone else has stopped isn't paused or continued. But a stop that's sent during one of convoy's pauses ends with that pause.
 - `--pid` means the process that has that id when convoy starts, and not a later one that's given it. A thread's id is refused.

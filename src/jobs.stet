@@ -4,7 +4,7 @@ import ./procfs { Status }
 import ./readers { Pid, Standing }
 
 // By process id.
-pub type Processes = Map<Int, Status>
+type Processes = Map<Int, Status>
 
 // What one member of a process group makes of it. An id from outside this container shows as 0.
 fn standing_through(member: Status, processes: Processes) -> Standing {
@@ -22,7 +22,7 @@ fn standing_through(member: Status, processes: Processes) -> Standing {
 }
 
 // `processes` has to include the reader's whole process group, and the parents of those.
-pub fn standing_of(pid: Pid, processes: Processes) -> Standing {
+fn standing_of(pid: Pid, processes: Processes) -> Standing {
   own = processes.get(pid) else return :unchecked
   var standing = Standing.free
   for _, member in processes {
@@ -43,10 +43,67 @@ fn status_of(pid: Int) -> Status? {
   procfs.status(pid) catch _ { procfs.status(pid) }
 }
 
-// Fails if /proc hides any process, since that one could be a reader's tie.
-pub fn census() -> Processes {
+// The session that a process was last seen in. It can't join another, except by starting its own.
+// So this only expires because the pid could pass to a new process between two counts.
+data Entry { session: Int, expires: MonotonicTime }
+
+// Finds the processes that share a session with a reader, without reading all the others each time.
+pub type Census {
+  entries: Map<Int, Entry> = Map(),
+  due: MonotonicTime = MonotonicTime.distant_past(),
+  spared: Map<Pid, Standing> = Map(),  // those that the last count didn't find free
+}
+
+pub fn Census.new() -> Census { Census {} }
+
+// A count is put off for about ten times as long as the last one should have taken.
+fn rest_after(listed: Int, read: Int) -> Duration { min(listed * 10us + read * 150us, 1s) }
+
+// Reads the readers, the rest of their sessions, and the parents of those. Fails if /proc hides any
+// process, since that one could be a reader's tie.
+fn Census.count(edit self, readers: [Pid], now: MonotonicTime) -> Processes {
   var processes = Map<Int, Status>()
   processes[1] = procfs.status(1) else fail io.error("/proc/1", :missing)
-  for pid in procfs.pids() { processes[pid] = status_of(pid) else continue }
+  for pid in readers { processes[pid] = status_of(pid) else continue }
+  sessions = Set.of(readers.filter_map(pid => processes.get(pid)?.session))
+
+  listed = procfs.pids()
+  var entries = Map<Int, Entry>(), unread = List<Int>()
+  for pid in listed {
+    if @entries.get(pid) is some(entry)
+        and now < entry.expires
+        and not (sessions.has(entry.session) or sessions.has(pid) or processes.has(pid)) {
+      entries[pid] = entry
+    } else {
+      unread.push(pid)
+    }
+  }
+
+  @entries = entries
+  var done = Set<Int>()
+  while unread.pop() is some(pid) {
+    if done.has(pid) { continue }
+    done.add(pid)
+    status = processes.get(pid) else status_of(pid) else continue
+    if sessions.has(status.session) { unread.push(status.parent) }
+
+    // The pid spreads these out, so that they don't all expire at once.
+    @entries[pid] = Entry { session: status.session, expires: now + 5s + (pid % 1000) * 10ms }
+    processes[pid] = status
+  }
+
+  @due = Clock.monotonic() + rest_after(listed.size, processes.size - readers.size)
   processes
+}
+
+// Leaves out a reader that hasn't been checked. One is only free if this very call finds it so.
+pub fn Census.standings(edit self, readers: [Pid]) -> Map<Pid, Standing> {
+  now = Clock.monotonic()
+  if readers.is_empty() or now < @due { return @spared }
+
+  processes = @count(readers, now)
+  standings = Map.of(readers, pid => (pid, standing_of(pid, processes)))
+  @spared = standings
+  @spared.retain((_, standing) => standing is not :free)
+  standings
 }

@@ -1,7 +1,7 @@
 // Finds the processes that have a watched file open, and looks at each of them.
 import io
 import unix { Process }
-import ./jobs
+import ./jobs { Census }
 import ./meters { Counters, Reads, Whole }
 import ./procfs { Status }
 import ./readers { Condition, Pid, ProcessId, Sighting, Standing }
@@ -49,6 +49,7 @@ pub type Lookout {
   files: List<FileId>,
   pub readonly only: List<ProcessId>,  // if it's empty, any process may be a reader
   known: Map<ProcessId, Sighting> = Map(),
+  census: Census = Census.new(),
   strangers: Round = Round {},
 
   // Known readers have their own round, so that a change of files is soon seen on a busy machine.
@@ -227,10 +228,11 @@ pub fn Lookout.look(edit self) -> Map<ProcessId, Sighting> {
   claim every process, _ in old @known { @known.has(process) or was_seen_gone(process) }
   claim if succeeds { identical(result, @known) }
 
-  processes = unless_hidden(() => some(jobs.census()))
+  pids = @known.map((process, _) => process.pid)
+  standings = unless_hidden(() => some(@census.standings(pids)))
   var sightings = Map<ProcessId, Sighting>()
   for process, last in @known {
-    standing = processes.map(found => jobs.standing_of(process.pid, found)) else :hidden
+    standing = standings.map(found => found.get(process.pid) else :unchecked) else :hidden
 
     // A process that's only hidden is kept, or it would come back with a new allowance.
     sighting = look_again(process, last, standing, @files) catch e {

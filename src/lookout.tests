@@ -301,3 +301,50 @@ test "a session that began inside a container has no tie outside it" {
   run(12, parent: 0, group: 12, session: 12)
   expect lookout.standings() == [:free]
 }
+
+test "a tie is found through a process that has started the reader's session since the last look" {
+  var lookout = watch_a_job()
+  run(20, group: 5, session: 5)
+  _ = lookout.standings()
+  run(20, group: 20, session: 20)
+  run(21, parent: 20, group: 21, session: 20)
+  open(21, 3, "/strip")
+  lookout.finish_search()
+  expect lookout.standings() == [:job, :job]
+}
+
+test "a tie is found even if it has taken over an outsider's pid between two looks" {
+  var lookout = watch_a_job()
+  run(11)
+  run(20, group: 5, session: 5)
+  expect lookout.standings() == [:free]
+  if each(false, true) {
+    run(20, group: 20)
+    run(11, parent: 20)
+  } else {
+    run(20, parent: 10)
+    _ = tasks.sleep(15s)
+  }
+
+  expect lookout.standings() == [:job]
+}
+
+test "processes in other sessions aren't read at each look" {
+  var lookout = watch_a_job()
+  for pid in 100..200 { run(pid, group: 5, session: 5) }
+  _ = lookout.standings()
+  earlier = Fs.read.calls.size
+  run(11)
+  expect lookout.standings() == [:free] and Fs.read.calls.size - earlier < 10
+}
+
+test "a huge session is read less often, and nobody is taken to be free in between" {
+  var lookout = watch_a_job()
+  (parent, first, between) =
+    each((10, Standing.job, Standing.job), (1, Standing.free, Standing.unchecked))
+  run(11, parent: parent)
+  for pid in 100..400 { run(pid) }
+  expect lookout.standings() == [first]
+  expect lookout.standings() == [between]
+  expect lookout.standings() == [first]
+}

@@ -229,6 +229,6 @@ test "the leader is paused just if nobody's exit could kill it" (drawn: Family, 
     )
   }
 
-  expect run_for(1s, plan_for_strip())
+  expect run_for(2s, plan_for_strip())
   expect signals_to(11).has(:stop) == not could_die_if_stopped(family, leader)
 }
