@@ -12,7 +12,7 @@
 5. Nobody is left paused, even if this program is killed or frozen.
 6. A reader is only paused for being too far ahead of its own group.
 7. If the operator lists processes, no other is paused.
-8. No job is ever paused.
+8. Without `--pause-jobs`, no job is ever paused.
 
 ## Other rules that a user would notice
 The owner has settled these six:
@@ -42,6 +42,7 @@ The rest:
 - The first time that a job would have been paused, the report says that it's a shell's job, once for that process. The listing marks it ", a job that won't be paused". A foreground job keeps its own mark and gets no such line, but the children of a foreground script are ordinary jobs.
 - A pause only begins at a look that has itself checked for jobs. With the default interval, every look does, up to about 2,000 processes on the machine or 150 others in the readers' sessions. Beyond that the checks are up to a second apart, so a pause may begin that much later.
 - A pause ends when the reader is found to have become a job, or when convoy can no longer tell. The report gives that as "it may have become a job".
+- With `--pause-jobs`, convoy doesn't check for jobs, so only a foreground job is spared or marked.
 - A reader that someone else has stopped isn't paused or continued. But a stop that's sent during one of convoy's pauses ends with that pause.
 - `--pid` means the process that has that id when convoy starts, and not a later one that's given it. A thread's id is refused.
 - `--until-done` waits for a first reader, unless every process that `--pid` lists has exited. It then ends as soon as a whole search finds nobody with a watched file open, even if another program is about to open one.

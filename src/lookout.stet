@@ -49,7 +49,7 @@ pub type Lookout {
   files: List<FileId>,
   pub readonly only: List<ProcessId>,  // if it's empty, any process may be a reader
   known: Map<ProcessId, Sighting> = Map(),
-  census: Census = Census.new(),
+  census: Census?,  // none if jobs aren't looked for
   strangers: Round = Round {},
 
   // Known readers have their own round, so that a change of files is soon seen on a busy machine.
@@ -60,7 +60,9 @@ pub type Lookout {
     every process, _ in old @known { @known.has(process) }
   }
 
-pub fn Lookout.new(files: [FileId], only: [ProcessId]) -> Lookout { Lookout { files, only } }
+pub fn Lookout.new(files: [FileId], only: [ProcessId], finds_jobs: Bool = true) -> Lookout {
+  Lookout { files, only, census: if finds_jobs { Census.new() } else { none } }
+}
 
 // The process that has this pid now. Fails if there's none, or if it may not be looked at.
 //
@@ -222,17 +224,21 @@ fn look_again(
   Sighting { name: status.name, condition: condition_of(status), standing, cursors, counters }
 }
 
+fn standings_of(pids: [Pid], edit census: Census?) -> Map<Pid, Standing> {
+  edit taken = census else return Map()
+  unless_hidden(() => some(taken.standings(pids))) else Map.of(pids, pid => (pid, Standing.hidden))
+}
+
 // Looks at each process that has been found, and hasn't exited.
 pub fn Lookout.look(edit self) -> Map<ProcessId, Sighting> {
   // A process is only forgotten, and its allowance with it, once /proc has shown that it's gone.
   claim every process, _ in old @known { @known.has(process) or was_seen_gone(process) }
   claim if succeeds { identical(result, @known) }
 
-  pids = @known.map((process, _) => process.pid)
-  standings = unless_hidden(() => some(@census.standings(pids)))
+  standings = standings_of(@known.map((process, _) => process.pid), edit @census)
   var sightings = Map<ProcessId, Sighting>()
   for process, last in @known {
-    standing = standings.map(found => found.get(process.pid) else :unchecked) else :hidden
+    standing = standings.get(process.pid) else :unchecked
 
     // A process that's only hidden is kept, or it would come back with a new allowance.
     sighting = look_again(process, last, standing, @files) catch e {

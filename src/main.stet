@@ -50,6 +50,7 @@ data Options {
   // a reader is slow below this share of the fastest's speed
   slow: Percent = defaults.slow_percent,
   patience: Allowed = defaults.patience,  // split off a reader that's slow for this long
+  pause_jobs: Bool,                       // pause a shell's jobs too, though that can kill them
   interval: Period = 25ms,                // look at the readers this often
   status: Period = 10s,                   // list the groups and the totals this often
   until_done: Bool,                       // exit when the last reader has closed the files
@@ -93,6 +94,7 @@ fn Options.policy(self) -> Policy {
     stall: @stall,
     slow_percent: @slow,
     patience: @patience,
+    pause_jobs: @pause_jobs,
   }
 }
 
@@ -105,6 +107,7 @@ spec fn Options.asks_for(self, plan: Plan) -> Bool {
     and plan.policy.stall == @stall
     and plan.policy.slow_percent == @slow
     and plan.policy.patience == @patience
+    and plan.policy.pause_jobs == @pause_jobs
     and plan.interval == @interval
     and plan.status_every == @status
     and plan.until_done == @until_done

@@ -61,7 +61,7 @@ fn order_for(
 ) -> Order {
   if reader.allowance.pause is some(pause) {
     if reader.group is none { return :resume(:left_group) }
-    if reader.standing is :job | :hidden { return :resume(:may_be_job) }
+    if not policy.pause_jobs and reader.standing is :job | :hidden { return :resume(:may_be_job) }
     if lead <= policy.lead / 2 { return :resume(:caught_up) }
     return if now >= pause.until { :resume(:time_up) } else { :carry_on }
   }
@@ -74,6 +74,8 @@ fn order_for(
   if now - reader.last_move >= policy.stall { return :carry_on }
 
   pause = reader.allowance.next_pause(now, end_by) else return :carry_on
+  if policy.pause_jobs { return :pause(pause) }
+
   match reader.standing {
     :free => :pause(pause)
     :job => :spare

@@ -1,4 +1,4 @@
-// The numbers that the operator may tune.
+// What the operator may tune.
 
 pub type Distance = Int where 1 <= it, "has to be at least one byte"
 pub type Percent = Int where 1 <= it <= 99
@@ -11,4 +11,5 @@ pub data Policy {
   stall: Duration = 2s,        // how long a running reader may stand still
   slow_percent: Percent = 50,  // below this share of another's speed, a reader is slow
   patience: Duration = 3s,     // how long a group puts up with a slow reader
+  pause_jobs: Bool = false,    // whether a shell's jobs are paused, though that could kill them
 }

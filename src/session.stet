@@ -128,7 +128,7 @@ pub fn run(plan: Plan) {
 
   var session = Session {
     plan,
-    lookout: Lookout.new(plan.files.keys(), plan.only),
+    lookout: Lookout.new(plan.files.keys(), plan.only, finds_jobs: not plan.policy.pause_jobs),
     fleet: Fleet.new(plan.policy),
     started: Clock.monotonic(),
   }

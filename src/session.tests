@@ -232,3 +232,15 @@ test "the leader is paused just if nobody's exit could kill it" (drawn: Family, 
   expect run_for(2s, plan_for_strip())
   expect signals_to(11).has(:stop) == not could_die_if_stopped(family, leader)
 }
+
+test "with --pause-jobs, any job is paused but a foreground one, and none is reported" {
+  start_readers()
+  machine.run(20, group: 20)
+  is_foreground = each(false, true)
+  machine.run(11, parent: 20, foreground: if is_foreground { 70 } else { 20 })
+  if each(false, true) { Fs.denied.push("/proc/1/stat") }
+  policy = Policy { lead: 1000, pause_jobs: true }
+  expect run_for(2s, Plan { ..plan_for_strip(), policy, status_every: 100ms })
+  expect signals_to(11).has(:stop) == not is_foreground
+  expect not Stdout.out.contains("won't be paused")
+}

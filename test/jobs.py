@@ -76,10 +76,27 @@ def a_leader_under_setsid_is_paused_for_a_job():
     cloud.run_to_end()
 
 
+for option in ["", "--pause-jobs"]:
+
+    @scenario
+    def a_foreground_job_keeps_its_own_mark_and_gets_no_line():
+        _, cloud, crop = start_at_prompt("{crop} & {cloud}")
+        convoy = Convoy(f"strip --lead 8M --reach 32M --status 200ms {option}")
+        assert not sees_a_stop(cloud, crop)
+        convoy.wait_for(", a foreground job that can't be paused)")
+        assert JOB_LINE not in convoy.report()
+
+
 @scenario
-def a_foreground_job_keeps_its_own_mark_and_gets_no_line():
-    _, cloud, crop = start_at_prompt("{crop} & {cloud}")
-    convoy = Convoy("strip --lead 8M --reach 32M --status 200ms")
+def a_job_is_paused_if_the_operator_says_so():
+    _, cloud, _ = start_at_prompt("{cloud} & {crop} &")
+    convoy = Convoy("strip --lead 8M --reach 32M --status 200ms --pause-jobs")
+    assert sees_a_stop(cloud, seconds=20) and "won't be paused" not in convoy.report()
+
+
+@scenario
+def listing_a_job_isnt_saying_so():
+    _, cloud, crop = start_at_prompt("{cloud} & {crop} &")
+    convoy = Convoy(f"strip --lead 8M --reach 32M --pid {cloud.pid} --pid {crop.pid}")
     assert not sees_a_stop(cloud, crop)
-    convoy.wait_for(", a foreground job that can't be paused)")
-    assert JOB_LINE not in convoy.report()
+    convoy.wait_for(cloud.label + JOB_LINE)
