@@ -161,7 +161,14 @@ pub fn Fleet.step(
     }
   }
 
-  // That goes by this look's offsets, and not by any that are left from an earlier one.
+  // Without --pause-jobs, it hasn't turned out to be a job.
+  claim if succeeds and not @policy.pause_jobs {
+    every reader in @readers {
+      if reader.is_paused() { reader.standing is not :job | :hidden }
+    }
+  }
+
+  // That goes by this look's findings, and not by any that are left from an earlier one.
   claim if succeeds {
     every reader in @readers { reader.agrees_with(sightings) }
   }
@@ -173,6 +180,12 @@ pub fn Fleet.step(
 
   // Nor once the oldest of those offsets is stale.
   claim before brakes.pause(_, _, deadline) { deadline <= began + 250ms }
+
+  // Nor, without --pause-jobs, unless the look found that it's not a job.
+  claim before brakes.pause(reader, _, _) {
+    old @policy.pause_jobs
+      or (sightings.get(reader.process) is some(seen) and seen.standing is :free)
+  }
 
   // A reader that has sought backward, stalled or changed files ends the step in no group.
   claim if succeeds {

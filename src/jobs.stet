@@ -6,6 +6,30 @@ import ./readers { Pid, Standing }
 // By process id.
 type Processes = Map<Int, Status>
 
+spec fn is_live(status: Status) -> Bool { status.state is not 'Z' | 'X' or status.threads > 1 }
+
+// Whether its parent is known to be in its own process group, or in another session.
+spec fn is_no_tie(member: Status, processes: Processes) -> Bool {
+  if member.process_group == 0 { return false }
+  if member.parent == 0 { return member.session != 0 }
+
+  processes.get(member.parent) is some(parent)
+    and is_live(parent)
+    and (parent.process_group == member.process_group or parent.session != member.session)
+}
+
+spec fn is_untied(pid: Int, processes: Processes) -> Bool {
+  processes.get(pid) is some(own) and every _, member in processes {
+    if member.process_group == own.process_group and is_live(member) {
+      is_no_tie(member, processes)
+    }
+  }
+}
+
+pub spec fn was_seen_untied(pid: Int) -> Bool {
+  any Census.count returned processes { is_untied(pid, processes) }
+}
+
 // What one member of a process group makes of it. An id from outside this container shows as 0.
 fn standing_through(member: Status, processes: Processes) -> Standing {
   if member.process_group == 0 { return :hidden }
@@ -23,9 +47,17 @@ fn standing_through(member: Status, processes: Processes) -> Standing {
 
 // `processes` has to include the reader's whole process group, and the parents of those.
 fn standing_of(pid: Pid, processes: Processes) -> Standing {
+  claim (result is :free) == is_untied(pid, processes)
+
   own = processes.get(pid) else return :unchecked
   var standing = Standing.free
   for _, member in processes {
+    invariant (standing is :free) == every id, other in processes {
+      if not _rest.has(id) and other.process_group == own.process_group and is_live(other) {
+        is_no_tie(other, processes)
+      }
+    }
+
     if member.process_group != own.process_group or member.has_exited() { continue }
     match standing_through(member, processes) {
       :job => return :job
@@ -53,6 +85,7 @@ pub type Census {
   due: MonotonicTime = MonotonicTime.distant_past(),
   spared: Map<Pid, Standing> = Map(),  // those that the last count didn't find free
 }
+  claim every _, standing in @spared { standing is not :free }
 
 pub fn Census.new() -> Census { Census {} }
 
@@ -98,6 +131,12 @@ fn Census.count(edit self, readers: [Pid], now: MonotonicTime) -> Processes {
 
 // Leaves out a reader that hasn't been checked. One is only free if this very call finds it so.
 pub fn Census.standings(edit self, readers: [Pid]) -> Map<Pid, Standing> {
+  claim if succeeds {
+    every pid, standing in result {
+      if standing is :free { was_seen_untied(pid) }
+    }
+  }
+
   now = Clock.monotonic()
   if readers.is_empty() or now < @due { return @spared }
 

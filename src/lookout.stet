@@ -235,6 +235,13 @@ pub fn Lookout.look(edit self) -> Map<ProcessId, Sighting> {
   claim every process, _ in old @known { @known.has(process) or was_seen_gone(process) }
   claim if succeeds { identical(result, @known) }
 
+  // A reader is only free of any job if this look itself has found it so.
+  claim if succeeds {
+    every process, seen in result {
+      if seen.standing is :free { jobs.was_seen_untied(process.pid) }
+    }
+  }
+
   standings = standings_of(@known.map((process, _) => process.pid), edit @census)
   var sightings = Map<ProcessId, Sighting>()
   for process, last in @known {

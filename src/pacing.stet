@@ -135,6 +135,14 @@ pub fn pace(edit readers: [Reader], policy: Policy, seen_at: MonotonicTime, edit
       and any earlier in old readers { reader.is_seen_as(earlier) }
   }
 
+  // Unless the operator says so, a reader that may be a job is neither stopped nor left paused.
+  claim before brakes.pause(reader, _, _) { policy.pause_jobs or reader.standing is :free }
+  claim if succeeds and not policy.pause_jobs {
+    every reader in readers {
+      if reader.standing is :job | :hidden { not reader.is_paused() }
+    }
+  }
+
   claim before brakes.pause(_, _, deadline) { deadline <= seen_at + stale_after }
 
   claim every at, reader in readers {

@@ -123,6 +123,10 @@ pub fn run(plan: Plan) {
       and look.2 == ended
   }
 
+  claim before Fleet.step(_, sightings, _, _) {
+    last Lookout.look returned seen and identical(seen, sightings)
+  }
+
   // Starting either of these afresh would give every reader a new allowance.
   claim Fleet.new.calls.size <= 1 and Lookout.new.calls.size <= 1
 
