@@ -137,13 +137,14 @@ class ShellDetector:
 
 
 class Convoy:
-    def __init__(self, arguments, **options):
-        with open("report", "wb") as report:
+    def __init__(self, arguments, report_path="report", **options):
+        self.report_path = report_path
+        with open(report_path, "wb") as report:
             command = [os.environ["PROGRAM"], *arguments.split()]
             self.process = start(command, **{"stdout": report, **options})
 
     def report(self):
-        with open("report") as report:
+        with open(self.report_path) as report:
             return report.read()
 
     def wait_for(self, text):
