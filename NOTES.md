@@ -2,7 +2,6 @@
 
 ## Open questions about the spec
 - **Should a reader that was started with `setsid` be paused when /proc hides other processes?** That happens under `hidepid`, unless convoy runs as root. A hidden process could be any reader's tie, so nobody is paused there. Trusting a session's first group would pace them, at a small risk.
-- **May two convoys watch one file?** Nothing prevents it. Each keeps its own allowances, so a reader can be held for both, and with `--until-done` each waits for the other to close the file. Refusing the second would take a lock somewhere that all users can write.
 
 ## Rules that must always hold
 1. The rearmost reader in a group is never paused.
@@ -13,6 +12,7 @@
 6. A reader is only paused for being too far ahead of its own group.
 7. If the operator lists processes, no other is paused.
 8. Without `--pause-jobs`, no job is ever paused.
+9. Only one convoy at a time paces a file.
 
 ## Other rules that a user would notice
 The owner has settled these six:
@@ -25,8 +25,11 @@ The owner has settled these six:
 
 The rest:
 - A reader is a process. If it has several descriptors on watched files, the first to move is followed until it's closed, goes backward or stalls, or the reader changes files. If another descriptor on the same file moves more than `--lead` behind it, that's a backward seek, and that one is followed instead.
-- Only read-only descriptors count, so a program that's writing the file is never paused for it.
+- Only read-only descriptors count, so a program that's writing the file is never paused for it. One that only names the file (`O_PATH`) doesn't count either.
 - Files are told apart by device and inode. A hard link is the same file and a copy isn't. Convoy holds each file open, and stays with it if its name is given to another.
+- A convoy is refused after trying for under 100 ms, in case the other is just being refused itself. If several of its files are taken, it names one of them, and if it was given that one twice, by the later name.
+- A frozen convoy keeps its files. A new convoy gives each reader a new allowance.
+- Convoy exits with 1 if it can't make a file's lock, and with 2 if a name passes to another file while it's starting.
 - Processes that share one descriptor, as a wrapper and its child do, are each a reader at the same offset.
 - Only the net movement between two looks is seen.
 - A reader joins a group once its speed has been measured for 250 ms, and again after a backward seek, a stall or a change of file. Time spent paused doesn't count toward a speed or a stall.

@@ -7,3 +7,6 @@ limits src/main.stet
   only src/procfs may use system.any_path
   may run /proc/self/exe --guard *
   only src/brakes, src/guard may use ProcessControl
+  // A file's lock is an abstract socket that's named for its inode, so no list can cover them.
+  may listen on anything
+  only src/watched may use network, net.any_named_socket

@@ -1,11 +1,11 @@
 // convoy FILE...
 //
-// Checks the command line, starts the guard, and paces the files' readers.
+// Checks the command line, locks the files, starts the guard, and paces the files' readers.
 import cli
-import file_details
 import io
 import settings
 import sockets
+import system
 import unix { ProcessControl }
 import ./allowances
 import ./brakes { Guard }
@@ -15,9 +15,8 @@ import ./lookout
 import ./pacing
 import ./policy { Distance, Percent, Policy }
 import ./readers { Pid, ProcessId }
-import ./report { FileNames }
-import ./scans { FileId }
 import ./session { Plan }
+import ./watched
 
 // Apart from the guard, only the brakes send signals, and only they talk to the guard.
 claim never uses ProcessControl except [brakes.pause, brakes.resume, guard.serve]
@@ -113,21 +112,6 @@ spec fn Options.asks_for(self, plan: Plan) -> Bool {
     and plan.until_done == @until_done
 }
 
-// The files stay open, so that no other file can take over one's inode number if it's deleted.
-data Watched { names: FileNames = Map(), handles: List<io.File> = [] }
-
-fn open_all(files: [cli.File]) -> Watched {
-  var watched = Watched {}
-  for file in files {
-    handle = file_details.open_regular_file(file.path())
-    details = file_details.metadata_of(handle)
-    watched.names[FileId { device: details.device, inode: details.inode }] = file.text()
-    watched.handles.push(handle)
-  }
-
-  watched
-}
-
 fn pace(plan: Plan) -> u8 {
   link = guard.start() else return io.report(1, "convoy: the guard process didn't start")
   with Guard = link {
@@ -149,7 +133,17 @@ fn main() -> u8 {
   if Env.args() is [flag] and flag == "--guard" { return guard.serve() }
 
   options = cli.read<Options>("convoy") catch e { return cli.report(e) }
-  watched = open_all(options.files) catch e { return io.report(2, "convoy: {e}") }
+  given = options.files.map(file => watched.Given { name: file.text(), path: file.path() })
+  files = watched.open_all(given) catch e {
+    return match e {
+      watched.Refusal(:taken(name)) =>
+        io.report(1, "convoy: {system.unquoted_line(name)} is already watched by another convoy")
+      watched.Refusal(:cannot_lock(name, cause)) =>
+        io.report(1, "convoy: can't make the socket that keeps other convoys off {name}: {cause}")
+      io.Error(cause) => io.report(2, "convoy: {cause}")
+    }
+  }
+
   var only = List<ProcessId>()
   for at, pid in options.pid {
     invariant only.map(process => process.pid) == options.pid[..at]
@@ -162,7 +156,7 @@ fn main() -> u8 {
   }
 
   plan = Plan {
-    files: watched.names,
+    files: files.names,
     only,
     policy: options.policy(),
     interval: options.interval,
@@ -171,6 +165,6 @@ fn main() -> u8 {
   }
 
   (exit_code, _) = sockets.until_signal([:int, :term, :hup, :quit], 5s, () => pace(plan))
-  _ = take watched
+  _ = take files
   exit_code
 }

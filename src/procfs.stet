@@ -56,10 +56,14 @@ fn field(lines: [u8], name: Str) -> [u8]? {
 // What /proc/PID/fdinfo/N says of a descriptor. Linux only gives the inode from 5.14.
 data ReadOnlyDescriptor { offset: Offset, inode: u64? }
 
-// One that's open for writing is left out, since it may be the writer that moves its offset.
+const access_mode = 0o3
+const path_only = 0o10000000
+
+// One that's open for writing is left out, since it may be the writer that moves its offset. So is
+// one that only names the file (O_PATH), as another convoy's does before it's refused.
 fn parse_read_only(lines: [u8]) -> ReadOnlyDescriptor? {
   flags = try (try field(lines, "flags")).parse_digits(8)
-  if (flags & 0o3) != 0 { return none }
+  if (flags & (access_mode | path_only)) != 0 { return none }
 
   offset = try Offset.of(try (try field(lines, "pos")).to_int())
   ReadOnlyDescriptor { offset, inode: field(lines, "ino")?.to_u64() }
@@ -146,6 +150,7 @@ test parse_read_only {
   "pos:\t4096\nflags:\t02100000\nmnt_id:\t28\n"         => ReadOnlyDescriptor { offset: 4096, inode: none }
   "pos:\t4096\nflags:\t0100001\n"                       => none
   "pos:\t4096\nflags:\t0100002\n"                       => none
+  "pos:\t0\nflags:\t012000000\n"                        => none
   "pos:\t-10485760\nflags:\t0100000\n"                  => none
 }
 
