@@ -33,6 +33,14 @@ claim before session.run(plan) {
     and any cli.read<Options>(_, _, _, _, _) returned options { options.asks_for(plan) }
 }
 
+// It only paces files that this convoy has locked, and the locks are the only sockets that are
+// made.
+claim before session.run(plan) {
+  every file, _ in plan.files { watched.lock(file) returned _ }
+}
+
+claim never uses network except [watched.lock, network.io]
+
 const defaults = Policy {}
 
 // Keeps programs that are scanning the same FILE close enough together to share the disk cache.

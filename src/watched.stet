@@ -21,6 +21,9 @@ pub type Watched { pub readonly names: FileNames, handles: List<io.File>, locks:
 
 // Nothing listens on the socket, so nobody can connect to it.
 fn lock(file: FileId, name: Str) -> net.Conn {
+  claim if succeeds { Sockets.bind returned :done }
+  claim never uses network except [Sockets.open, Sockets.bind, network.io]
+
   socket = match Sockets.open(:local) {
     :ok(opened) => opened
     :failed(cause) => fail Refusal.cannot_lock(name, cause)
@@ -35,6 +38,10 @@ fn lock(file: FileId, name: Str) -> net.Conn {
 
 // Every convoy locks in the same order, so two that start together can't refuse each other.
 fn lock_all(names: FileNames) -> List<net.Conn> {
+  claim if succeeds {
+    every file, _ in names { lock(file) returned _ }
+  }
+
   var locks = List<net.Conn>()
   for file in names.keys().sorted_by(id => (id.device, id.inode)) {
     locks.push(lock(file, names.get(file) else panic("it's one of the keys")))
@@ -63,6 +70,12 @@ fn open(path: Path, locked: FileId) -> io.File {
 
 // No file is opened until all are locked, or its convoy could take this one for a reader.
 pub fn open_all(files: [Given]) -> Watched {
+  claim if succeeds {
+    every file, _ in result.names { lock(file) returned _ }
+  }
+
+  claim before open(_, _) { lock_all returned _ }
+
   ids = files.map(file => id_at(file.path))
   var names: FileNames = Map()
   for at, file in files { names[ids[at]] = file.name }
