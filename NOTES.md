@@ -1,11 +1,11 @@
 # Notes
 
 ## Open questions about the spec
-- **Should a reader that was started with `setsid` be paused when /proc hides other processes?** That happens under `hidepid`, unless convoy runs as root. A hidden process could be any reader's tie, so nobody is paused there. Trusting a session's first group would pace them, at a small risk.
+- **Should a reader earn for time when convoy wasn't looking,** as when it's frozen or its output is blocked? It does, if the looks before and after both find it running in a group. So a stop by someone else that begins and ends between two looks is taken for scanning, and can earn up to a full TIME. Leaving long gaps out would prevent that, but a reader that did scan through one would get nothing for it.
 
 ## Rules that must always hold
 1. The rearmost reader in a group is never paused.
-2. No reader is held beyond its delay allowance.
+2. No reader is held beyond its delay allowance. Over any stretch of time, a process is held for at most its TIME plus its PERCENT of its scanning time in that stretch.
 3. A reader that seeks backward, stalls or changes files leaves its group.
 4. Only readers of the very same file are grouped.
 5. Nobody is left paused, even if this program is killed or frozen.
@@ -13,15 +13,27 @@
 7. If the operator lists processes, no other is paused.
 8. Without `--pause-jobs`, no job is ever paused.
 9. Only one convoy at a time paces a file.
+10. Nothing but scanning earns allowance, and no process spends or changes another's.
 
 ## Other rules that a user would notice
 The owner has settled these six:
-- The delay allowance is the total time that one process may be held, over all of its pauses, groups and files. It isn't refilled. Each single pause has a shorter limit of its own.
+- Where /proc hides processes, nobody is paused without `--pause-jobs`, not even a reader that was started with `setsid`.
 - Any process that's reading a file that the operator names may be paused, unless another rule spares it. Readers of other files are never touched.
 - A reader that keeps the old file open has changed files when a look finds that its offset there has stood still, and its offset in another watched file has moved. Just opening the other file isn't a change, and nor is moving in both between two looks. So a program that takes slower turns between two watched files leaves its group at each turn. To pace that one, watch only one of them. One that goes on to an unwatched file only leaves when it stalls.
 - A reader that moves two descriptors in one file is at the rear one, if they're more than `--lead` apart. So a leader isn't paced if it keeps reading an index through a second descriptor, or has inherited a slower reader's. A descriptor only counts once it has been seen to move, so until then the reader can be paused for the front one.
 - A forward skip counts toward a reader's speed. So after a long skip, its companions can be split off as slow until its speed has settled.
 - Readers that use `pread` or `mmap` are only measured.
+
+Allowances:
+- An allowance is `TIME` or `TIME+PERCENT%`, and the default is `60s+100%`. PERCENT is a whole number from 1 to 1000, and needs a TIME of at least 100ms. TIME is rounded down to the microsecond.
+- A process starts with TIME in hand, and its pauses spend that, whatever groups and files it moves between. It earns PERCENT of its scanning time, but never has more than TIME. A plain TIME is never refilled. What a late pause overspends is paid off first.
+- Scanning time is time in a group, even alone, while neither paused nor stopped by someone else. The time between two looks doesn't count if either finds the reader stopped by someone else, or if the second finds that its scan has broken off or that it has exited. Nor does the moment between a look and a pause that it begins.
+- A reader has run out when a pause leaves it 25 ms or less. It isn't paused again until it has `--max-pause` in hand, or TIME if that's less.
+- In `--allowance WHO=...`, WHO is all before the last `=`, and can't be empty. All digits are a process id, which is checked and understood as for `--pid`, even if a later allowance replaces that one. It has no say in who's paced. Anything else is a name, which is cut to 15 bytes, even inside a character. So names that only differ after that are the same WHO.
+- An id beats a name, which beats an allowance with no WHO. Of two for the same WHO, or with none, the later wins. Each process gets its own, chosen when it first joins a group and kept whatever it's later called.
+- When an earning reader runs out, the report says how much faster it is than its group's rear, or than the slowest of several that tie for the rear. There's no figure if it has left its group or exited. The line isn't repeated until it has had all of TIME in hand again.
+- The listing gives what each member had in hand at the latest look, less the pause under way so far, and never below zero. A reader's `in all` line gives its time held as a share of its scanning time, if it had any. The totals give no share.
+- Just before the final total, each name that no reader had on first joining a group gets one line, as it was cut, in the order first given. A reader that had the name counts even if its id chose its allowance. An id that never joined gets no line.
 
 The rest:
 - A reader is a process. If it has several descriptors on watched files, the first to move is followed until it's closed, goes backward or stalls, or the reader changes files. If another descriptor on the same file moves more than `--lead` behind it, that's a backward seek, and that one is followed instead.
