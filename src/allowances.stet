@@ -1,4 +1,5 @@
-// Keeps account of how long one reader has been held, and decides how long it may be held next.
+// Keeps account of what one reader has spent and earned, and decides how long it may be held next.
+import ./grants { Terms }
 
 // A signal is sent a little after it's due. Each pause leaves this much of its limits unused, so
 // that a late end still keeps within them.
@@ -14,42 +15,42 @@ pub data Pause { since: MonotonicTime, until: MonotonicTime }
 pub fn Pause.limit(self) -> MonotonicTime { @until + slack }
 
 pub type Allowance {
-  pub readonly total: Duration,
+  pub readonly terms: Terms,
   pub readonly max_pause: Duration,
-  pub readonly spent: Duration = 0s,  // in pauses that have ended
-  pub readonly pauses: Int = 0,       // how many those were
+  // before any pause that's under way, and below 0 after a late one
+  pub readonly balance: Duration,
+  pub readonly scanned: Duration = 0s,  // its scanning time so far
+  pub readonly spent: Duration = 0s,    // in pauses that have ended
+  pub readonly pauses: Int = 0,         // how many those were
   pub readonly pause: Pause? = none,
+  pub readonly is_used_up: Bool,  // it has run out, and hasn't earned enough since
   rests_until: MonotonicTime = MonotonicTime.distant_past(),
+  counted_until: MonotonicTime = MonotonicTime.distant_past(),  // as spent or as scanned
 }
   // A pause that's under way can run to its end, and its slack, within both limits.
-  claim if @pause is some(pause) { fits(pause, @spent, @total, @max_pause) }
+  claim if @pause is some(pause) { fits(pause, @balance, @max_pause) }
 
-spec fn fits(pause: Pause, spent: Duration, total: Duration, max_pause: Duration) -> Bool {
+spec fn fits(pause: Pause, balance: Duration, max_pause: Duration) -> Bool {
   longest = (pause.until - pause.since).micros() + slack.micros()
-  pause.since < pause.until
-    and longest <= max_pause.micros()
-    and spent.micros() + longest <= total.micros()
+  pause.since < pause.until and longest <= max_pause.micros() and longest <= balance.micros()
 }
 
 // Whether this is `earlier` at a later time. Its limits are the same, nothing that was spent has
 // been given back, and a pause that was under way still is, or has been counted.
 pub spec fn Allowance.continues(self, earlier: Allowance) -> Bool {
-  @total == earlier.total
+  @terms == earlier.terms
     and @max_pause == earlier.max_pause
     and @spent >= earlier.spent
     and @pauses >= earlier.pauses
     and (earlier.pause is none or @pause == earlier.pause or @pauses > earlier.pauses)
 }
 
-pub fn Allowance.new(total: Duration, max_pause: Duration) -> Allowance {
-  claim result.total == total and result.max_pause == max_pause
+pub fn Allowance.new(terms: Terms, max_pause: Duration) -> Allowance {
+  claim result.terms == terms and result.max_pause == max_pause
   claim result.spent == 0s and result.pause is none
 
-  Allowance { total, max_pause }
+  Allowance { terms, max_pause, balance: terms.time, is_used_up: terms.time <= slack }
 }
-
-// Whether what's left is too little for another pause.
-pub fn Allowance.is_used_up(self) -> Bool { @total - @spent <= slack }
 
 // The longest pause that may begin now and be over at `end_by`, if there's room for one.
 pub fn Allowance.next_pause(
@@ -61,12 +62,13 @@ pub fn Allowance.next_pause(
     pause.since == now and pause.until <= end_by and @allows(pause)
   }
 
-  until = min(end_by, now + (min(@max_pause, @total - @spent) - slack))
-  if @pause is none and @rests_until <= now < until { Pause { since: now, until } } else { none }
+  if @pause is not none or @is_used_up { return none }
+  until = min(end_by, now + (min(@max_pause, @balance) - slack))
+  if @rests_until <= now < until { Pause { since: now, until } } else { none }
 }
 
 pub spec fn Allowance.allows(self, pause: Pause) -> Bool {
-  @pause is none and fits(pause, @spent, @total, @max_pause)
+  @pause is none and fits(pause, @balance, @max_pause)
 }
 
 pub fn Allowance.begin(edit self, pause: Pause) {
@@ -83,15 +85,29 @@ pub fn Allowance.end(edit self, ended: MonotonicTime) -> Duration {
 
   // If the pause ended on time, the reader is still within its allowance.
   claim if old @pause is some(pause) and ended <= pause.until + slack {
-    @spent <= @total and result <= @max_pause
+    @balance >= 0s and result <= @max_pause
   }
 
   pause = @pause.take() else panic("a pause is under way")
   held = ended - pause.since
   @spent += held
+  @balance -= held
+  @is_used_up = @balance <= slack
   @pauses += 1
   @rests_until = ended + rest
+  @counted_until = max(@counted_until, ended)
   held
+}
+
+// Credits the reader for scanning between two looks, apart from any time that it was paused.
+pub fn Allowance.earn(edit self, since: MonotonicTime, until: MonotonicTime) {
+  time = until - max(since, @counted_until)
+  if @pause is not none or time <= 0s { return }
+
+  @counted_until = until
+  @scanned += time
+  @balance = min(@balance + time * @terms.percent / 100, @terms.time)
+  if @balance >= min(@max_pause, @terms.time) and @balance > slack { @is_used_up = false }
 }
 
 // All the time that the reader has been held, counting a pause that's under way.

@@ -23,7 +23,7 @@ pub type Fleet {
 
   // Each allowance is the one that the operator set.
   claim every reader in @readers {
-    reader.allowance.total == @policy.allowance and reader.allowance.max_pause == @policy.max_pause
+    reader.allowance.terms == @policy.allowance and reader.allowance.max_pause == @policy.max_pause
   }
 
   claim every method { @policy == old @policy }

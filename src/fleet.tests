@@ -4,7 +4,9 @@ import sim
 import system { FakeDisk }
 import tasks
 import unix { FakeProcess, FileControl, FileInfo, Process, ProcessControl }
+import ./allowances
 import ./brakes { Guard }
+import ./grants { Terms }
 import ./machine { FakeGuard }
 import ./readers { Standing }
 import ./scans { Cursor, FileId }
@@ -12,7 +14,7 @@ import ./scans { Cursor, FileId }
 const tuning = Policy {
   lead: 1000,
   reach: 8000,
-  allowance: 4s,
+  allowance: Terms { time: 4s },
   max_pause: 300ms,
   stall: 1s,
   patience: 2s,
@@ -39,7 +41,11 @@ data Program {
   start_time: Int = 0,
   standing: Standing = :free,
   stopped_for: Duration? = none,
+  is_halted: Bool = false,  // by someone else
+  is_grouped: Bool = false,
   held: Duration = 0s,
+  // The most by which its time held exceeds its share of its scanning, in any stretch up to now.
+  excess: Duration = 0s,
   idle: Duration = 0s,
   still_for: Duration = 0s,       // whether it was idle or stopped
   has_broken_scan: Bool = false,  // since the last look
@@ -52,15 +58,20 @@ fn world_of(speeds: [Int], policy: Policy = tuning) -> World {
   World { programs: speeds.map(speed => Program { speed }), fleet: Fleet.new(policy) }
 }
 
-fn Program.live(edit self, time: Duration) {
-  @still_for = if @speed == 0 or @stopped_for is not none { @still_for + time } else { 0s }
+fn Program.live(edit self, time: Duration, policy: Policy) {
+  speed = if @is_halted { 0 } else { @speed }
+  @still_for = if speed == 0 or @stopped_for is not none { @still_for + time } else { 0s }
   if edit @stopped_for is some(stopped_for) {
     stopped_for += time
     @held += time
-    expect stopped_for <= tuning.max_pause
+    @excess += time
+    expect stopped_for <= policy.max_pause
   } else {
-    @offset += @speed * time.micros() / 1000
-    @idle = if @speed == 0 { @idle + time } else { 0s }
+    @offset += speed * time.micros() / 1000
+    @idle = if speed == 0 { @idle + time } else { 0s }
+    if @is_grouped and not @is_halted {
+      @excess = max(@excess - time * policy.allowance.percent / 100, 0s)
+    }
   }
 }
 
@@ -90,7 +101,7 @@ fn World.sightings(self) -> Map<ProcessId, Sighting> {
       cursors: program.left_open,
     }
 
-    if program.stopped_for is not none { sighting.condition = :stopped }
+    if program.stopped_for is not none or program.is_halted { sighting.condition = :stopped }
     if program.parent is some(parent) and @programs[parent].cursor() is some(inherited) {
       sighting.cursors.push(Cursor { ..inherited, descriptor: 0 })
     }
@@ -105,7 +116,7 @@ fn World.sightings(self) -> Map<ProcessId, Sighting> {
 fn World.deliver_signals(edit self) {
   for sent in Process.sent_signals {
     edit program = @programs[sent.pid - 10]
-    if sent.what is :stop { expect program.standing is :free }
+    if sent.what is :stop { expect program.standing is :free and not program.is_halted }
     program.stopped_for = if sent.what is :stop { 0s } else { none }
   }
 
@@ -121,6 +132,7 @@ fn World.groups(self) -> List<Int> {
 
 fn World.check_rules(self) {
   numbers = @groups()
+  policy = @fleet.policy
   for at, program in @programs {
     var is_rearmost = true
     for other_at, other in @programs {
@@ -130,11 +142,11 @@ fn World.check_rules(self) {
     }
 
     if is_rearmost or program.standing is :job | :hidden { expect program.stopped_for is none }
-    expect program.held <= @fleet.policy.allowance
-    if program.has_broken_scan or program.idle >= tuning.stall { expect numbers[at] == 0 }
+    expect program.excess <= policy.allowance.time
+    if program.has_broken_scan or program.idle >= policy.stall { expect numbers[at] == 0 }
 
     // Pauses can only hide a stall for so long.
-    if program.still_for > 2 * tuning.stall + tuning.max_pause { expect numbers[at] == 0 }
+    if program.still_for > 2 * policy.stall + policy.max_pause { expect numbers[at] == 0 }
   }
 }
 
@@ -143,14 +155,18 @@ fn World.step(edit self) {
   @fleet.step(@sightings(), now, now, edit @log)
   @deliver_signals()
   @check_rules()
-  for edit program in @programs { program.has_broken_scan = false }
+  for at, number in @groups() {
+    @programs[at].has_broken_scan = false
+    @programs[at].is_grouped = number != 0
+  }
+
   @widest_gap = max(@widest_gap, (@programs[1].offset - @programs[0].offset).abs())
 }
 
 fn World.wait_for_look(edit self) {
   wait = @fleet.next_step(interval) - Clock.monotonic()
   _ = tasks.sleep(wait)
-  for edit program in @programs { program.live(wait) }
+  for edit program in @programs { program.live(wait, @fleet.policy) }
 }
 
 fn World.run(edit self, time: Duration) {
@@ -167,7 +183,7 @@ test "readers that would drift apart are kept together, at no cost to the slowes
   expect paced.groups() == [1, 1, 1] and paced.widest_gap <= 1000 + 50
   expect paced.programs[0].held == 0s
 
-  var free = world_of([4, 5, 6], Policy { ..tuning, allowance: 0s })
+  var free = world_of([4, 5, 6], Policy { ..tuning, allowance: Terms { time: 0s } })
   free.run(10s)
   expect free.widest_gap == 10_000
 }
@@ -225,7 +241,7 @@ test "a paused leader goes on before a fast rear can pass it" {
 }
 
 test "a group splits in two when half of it slows down, and each half is paced" {
-  var world = world_of([8, 8, 8, 8], Policy { ..tuning, allowance: 1h })
+  var world = world_of([8, 8, 8, 8], Policy { ..tuning, allowance: Terms { time: 1h } })
   world.run(1s)
   for at, speed in [2, 3] { world.programs[at].speed = speed }
   world.run(30s)
@@ -239,7 +255,7 @@ test "a pause that the guard ended isn't charged for the time that this program 
   while world.programs[1].stopped_for is none { world.run(interval) }
   world.programs[1].stopped_for = none
   _ = tasks.sleep(1m)
-  for edit program in world.programs { program.live(1m) }
+  for edit program in world.programs { program.live(1m, tuning) }
   world.step()
   expect world.fleet.readers[1].allowance.spent == tuning.max_pause
 }
@@ -252,7 +268,7 @@ test "a pause that nobody ended is charged in full, so the reader isn't held aga
   if each(false, true) { Fs.denied.push("/proc/11/stat") }
   world.step()
   allowance = world.fleet.readers[1].allowance
-  expect allowance.spent == 1m and allowance.is_used_up()
+  expect allowance.spent == 1m and allowance.is_used_up
 }
 
 test "the totals are what the programs went through, even after one exits" {
@@ -288,7 +304,7 @@ test "a job is reported once, when it would first have been paused" {
 }
 
 test "a job that has no allowance isn't reported, since it wouldn't have been paused" {
-  var world = world_of([4, 5], Policy { ..tuning, allowance: 0s })
+  var world = world_of([4, 5], Policy { ..tuning, allowance: Terms { time: 0s } })
   world.programs[1].standing = :job
   world.run(3s)
   expect world.spared() == []
@@ -306,11 +322,18 @@ type Mishap =
   | start_over
   | restart
   | become(Standing)
+  | halt(Bool)
 
 type Mishaps = List<(Who, Mishap)> where it.size <= 24
 
-test "the rules hold whatever the programs do" (mishaps: Mishaps) {
-  var world = world_of([4, 5, 6, 7])
+test "the rules hold whatever the programs do" (mishaps: Mishaps) { go_through(mishaps, tuning) }
+
+test "they hold too for an allowance that's earned" (mishaps: Mishaps, percent: grants.Rate) {
+  go_through(mishaps, Policy { ..tuning, allowance: Terms { time: 400ms, percent } })
+}
+
+fn go_through(mishaps: Mishaps, policy: Policy) {
+  var world = world_of([4, 5, 6, 7], policy)
   world.run(1s)
   for (who, mishap) in mishaps {
     edit program = world.programs[who]
@@ -331,6 +354,7 @@ test "the rules hold whatever the programs do" (mishaps: Mishaps) {
       }
       :move_on => program.move_on()
       :become(standing) => program.standing = standing
+      :halt(is_halted) => program.is_halted = is_halted and program.stopped_for is none
       :start_over => if program.file is some(file) and program.offset - 1 > tuning.lead {
         program.also_open(file)
       }
@@ -367,4 +391,76 @@ test "at steady speeds, the rearmost isn't paused even between looks" (runners: 
     expect rearmost.stopped_for is none
     world.step()
   }
+}
+
+fn mib_per_second(speed: Int) -> Int { (speed << 20) / 1000 }
+
+// Cloud reads the strip at 20 MiB/s, and crop at 12.
+fn detectors(allowance: Terms) -> World {
+  world_of([20, 12].map(mib_per_second), Policy { lead: 8 << 20, reach: 32 << 20, allowance })
+}
+
+const cloud = 0
+const crop = 1
+
+fn World.allowance_of(self, at: Int) -> allowances.Allowance { @fleet.readers[at].allowance }
+
+// Returns how long that took.
+fn World.run_until(edit self, is_done: fn(World) -> Bool) -> Duration {
+  start = Clock.monotonic()
+  loop {
+    @run(1us)  // This goes as far as the next look.
+    if is_done(self) { return Clock.monotonic() - start }
+    expect Clock.monotonic() - start < 1m
+  }
+}
+
+fn World.got_away(self, at: Int) -> Bool {
+  @log.any(event => event.pid == 10 + at and event.change is :left(_, :out_of_reach))
+}
+
+test "a leader that earns enough stays with its group" {
+  var world = detectors(Terms { time: 1s, percent: 100 })
+  world.run(20s)
+  expect world.groups() == [1, 1] and world.widest_gap < 12 << 20
+  expect 7.5s < world.programs[cloud].held < 7.9s and world.programs[crop].held == 0s
+  expect world.log.all(event => event.change is :joined(_) | :paused(_) | :resumed(_, _))
+}
+
+test "a leader that earns too little runs out, is paused less often, and gets away" {
+  var world = detectors(Terms { time: 1s, percent: 20 })
+  ran_out = world.run_until(now => now.allowance_of(cloud).is_used_up)
+  respite = world.run_until(now => now.programs[cloud].stopped_for is not none)
+  got_away = ran_out + respite + world.run_until(now => now.got_away(cloud))
+  expect 3.5s < ran_out < 4.5s and respite > 2s and 10.5s < got_away < 11.5s
+  expect 2s < world.programs[cloud].held < 2.5s
+}
+
+test "a long time without pauses saves up no more than the time that was given" {
+  var world = detectors(Terms { time: 1s, percent: 10 })
+  world.programs[cloud].speed = mib_per_second(12)
+  world.run(20s)
+  world.programs[cloud].speed = mib_per_second(20)
+  world.run(8s)
+  expect 1s < world.programs[cloud].held <= 1.64s
+}
+
+test "a reader earns nothing while someone else has stopped it, even before it stalls" {
+  var world = detectors(Terms { time: 1s, percent: 20 })
+  _ = world.run_until(now => now.allowance_of(cloud).is_used_up)
+  before = world.allowance_of(cloud)
+  world.programs[cloud].is_halted = true
+  world.run(each(1s, 10s))
+  world.wait_for_look()
+  world.programs[cloud].is_halted = false
+  world.step()
+  expect world.allowance_of(cloud) == before
+}
+
+test "a reader earns in a group of its own" {
+  var world = detectors(Terms { time: 1s, percent: 20 })
+  _ = world.run_until(now => now.allowance_of(cloud).is_used_up)
+  world.programs[crop].file = none
+  world.run(2s)
+  expect world.allowance_of(cloud).balance == 25ms + 400ms
 }

@@ -91,7 +91,7 @@ pub fn release(
 ) {
   held = brakes.resume(edit reader, ran_by)
   log.push(events.about(reader, :resumed(held, why)))
-  if reader.allowance.is_used_up() { log.push(events.about(reader, :used_up_allowance)) }
+  if reader.allowance.is_used_up { log.push(events.about(reader, :used_up_allowance)) }
 }
 
 fn hold(

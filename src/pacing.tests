@@ -3,12 +3,13 @@ import system { FakeDisk }
 import tasks
 import unix { FakeProcess, FileControl, FileInfo, Process, ProcessControl, SignalKind }
 import ./brakes { Guard }
+import ./grants { Terms }
 import ./machine { FakeGuard }
 import ./readers { Condition, GroupId, ProcessId, Sighting, Standing }
 import ./scans { Cursor, FileId, Offset }
 
 const strip = FileId { device: 1, inode: 7 }
-const tuning = Policy { lead: 1000, allowance: 700ms }
+const tuning = Policy { lead: 1000, allowance: Terms { time: 700ms } }
 
 with Fs, Disk, FileInfo, FileControl = FakeDisk.new(),
   Guard = FakeGuard.new(),
@@ -154,6 +155,6 @@ SlowGuard is Guard {
 test "nobody is stopped if telling the guard outlasts the look, or the pause itself" {
   (delay_ms, max_pause, stops) = each((300, 500ms, 0), (100, 100ms, 0), (100, 500ms, 1))
   var readers = group_at([100, 5000])
-  readers[1].allowance = allowances.Allowance.new(total: 1h, max_pause: max_pause)
+  readers[1].allowance = allowances.Allowance.new(Terms { time: 1h }, max_pause: max_pause)
   with Guard = SlowGuard { delay_ms } { expect signals(edit readers).size == stops }
 }

@@ -50,6 +50,7 @@ pub type Reader {
   pub readonly last_move: MonotonicTime,  // the latest look that found it at a new offset
   last_look: MonotonicTime,
   held_at_last_look: Duration = 0s,
+  is_stopped_by_another: Bool = false,
 }
   // A group's members are all scanning the group's own file.
   claim if @group is some(group) {
@@ -57,7 +58,7 @@ pub type Reader {
   }
 
 pub fn Reader.new(process: ProcessId, policy: Policy, now: MonotonicTime) -> Reader {
-  claim result.allowance.total == policy.allowance
+  claim result.allowance.terms == policy.allowance
   claim result.allowance.max_pause == policy.max_pause
 
   Reader {
@@ -117,15 +118,14 @@ pub fn Reader.observe(edit self, sighting: Sighting, now: MonotonicTime, policy:
     @group == old @group and (old self).goes_on(sighting, now, policy)
   }
 
-  // Nothing that a reader does wins back any of its allowance.
-  claim @allowance == old @allowance
+  // Nothing but scanning wins back any of its allowance.
+  claim @allowance == old @allowance or (@group is not none and sighting.condition is not :stopped)
 
   ran = @running_time(now)
   @name = sighting.name
   @condition = sighting.condition
   @standing = sighting.standing
   @meter.record(sighting.counters)
-  @last_look = now
   @held_at_last_look = @allowance.held(now)
 
   former_offset = @offset()
@@ -133,6 +133,15 @@ pub fn Reader.observe(edit self, sighting: Sighting, now: MonotonicTime, policy:
   if ending is not none { @group = none }
   if @offset() != former_offset { @last_move = now }
   if @tracker.scan is not none { @has_scanned = true }
+
+  // There's no telling when a stop or a break came, so both looks have to find it scanning.
+  was_stopped = @is_stopped_by_another
+  @is_stopped_by_another = @condition is :stopped and not @is_paused()
+  if @group is not none and not was_stopped and not @is_stopped_by_another {
+    @allowance.earn(@last_look, now)
+  }
+
+  @last_look = now
   ending
 }
 
