@@ -23,7 +23,8 @@ pub type Allowance {
   pub readonly spent: Duration = 0s,    // in pauses that have ended
   pub readonly pauses: Int = 0,         // how many those were
   pub readonly pause: Pause? = none,
-  pub readonly is_used_up: Bool,  // it has run out, and hasn't earned enough since
+  pub readonly is_used_up: Bool,     // it has run out, and hasn't earned enough since
+  pub readonly shortfalls: Int = 0,  // how often it has run out since it was last full
   rests_until: MonotonicTime = MonotonicTime.distant_past(),
   counted_until: MonotonicTime = MonotonicTime.distant_past(),  // as spent or as scanned
 }
@@ -93,6 +94,7 @@ pub fn Allowance.end(edit self, ended: MonotonicTime) -> Duration {
   @spent += held
   @balance -= held
   @is_used_up = @balance <= slack
+  if @is_used_up { @shortfalls += 1 }
   @pauses += 1
   @rests_until = ended + rest
   @counted_until = max(@counted_until, ended)
@@ -108,6 +110,7 @@ pub fn Allowance.earn(edit self, since: MonotonicTime, until: MonotonicTime) {
   @scanned += time
   @balance = min(@balance + time * @terms.percent / 100, @terms.time)
   if @balance >= min(@max_pause, @terms.time) and @balance > slack { @is_used_up = false }
+  if @balance == @terms.time { @shortfalls = 0 }
 }
 
 // All the time that the reader has been held, counting a pause that's under way.

@@ -14,6 +14,7 @@ pub type Change =
   | paused(lead: Int)
   | resumed(held: Duration, Release)
   | used_up_allowance
+  | used_up_for_now(percent_needed: Int?)
   | refused_signal
   | spared
   | summed_up(Tally, has_scanned: Bool)

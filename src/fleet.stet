@@ -50,7 +50,7 @@ fn Fleet.drop_exited(edit self, sightings: Map<ProcessId, Sighting>, edit log: L
 
   for edit reader in @readers {
     if sightings.has(reader.process) { continue }
-    if reader.is_paused() { pacing.release(edit reader, :exited, edit log) }
+    if reader.is_paused() { pacing.release(edit reader, :exited, needed: none, edit log) }
     if reader.group is some(group) { log.push(events.about(reader, :left(group, :exited))) }
     log.push(events.summing_up(reader))
     @exited = @exited.plus(tallies.of(reader))
@@ -84,14 +84,6 @@ fn observe(
   claim if succeeds and has_broken_off(old reader, sightings, now, policy) { reader.is_newcomer() }
 
   sighting = sightings.get(reader.process) else panic("the others were dropped")
-
-  // A pause that the guard has ended is settled first, since the reader has been running after it.
-  if reader.allowance.pause is some(pause)
-      and now > pause.limit()
-      and sighting.condition is not :stopped {
-    pacing.release(edit reader, :time_up, edit log, ran_by: pause.limit())
-  }
-
   former_group = reader.group
   ending = reader.observe(sighting, now, policy) else return
   if former_group is some(group) { log.push(events.about(reader, :left(group, :broke(ending)))) }
@@ -121,6 +113,16 @@ fn observe_all(
     every at, reader in readers {
       reader.agrees_with(sightings)
         and if has_broken_off((old readers)[at], sightings, now, policy) { reader.is_newcomer() }
+    }
+  }
+
+  // A pause that the guard has ended is settled first, since the reader has been running after it.
+  for at in 0..readers.size {
+    pause = readers[at].allowance.pause else continue
+    sighting = sightings.get(readers[at].process) else panic("the others were dropped")
+    if now > pause.limit() and sighting.condition is not :stopped {
+      needed = pacing.percent_needed(readers[at], readers)
+      pacing.release(edit readers[at], :time_up, needed, edit log, ran_by: pause.limit())
     }
   }
 
@@ -228,8 +230,10 @@ pub fn Fleet.release_all(edit self, edit log: List<Event>) {
     every reader in @readers { not reader.is_paused() }
   }
 
-  for edit reader in @readers {
-    if reader.is_paused() { pacing.release(edit reader, :shutting_down, edit log) }
+  for at in 0..@readers.size {
+    if not @readers[at].is_paused() { continue }
+    needed = pacing.percent_needed(@readers[at], @readers)
+    pacing.release(edit @readers[at], :shutting_down, needed, edit log)
   }
 }
 

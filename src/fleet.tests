@@ -464,3 +464,46 @@ test "a reader earns in a group of its own" {
   world.run(2s)
   expect world.allowance_of(cloud).balance == 25ms + 400ms
 }
+
+fn World.shortfalls(self) -> List<events.Change> {
+  @log
+    .map(event => event.change)
+    .filter(change => change is :used_up_allowance | :used_up_for_now(_))
+}
+
+test "a plain time is reported as used up for good" {
+  var world = detectors(Terms { time: 1s })
+  world.run(20s)
+  expect world.shortfalls() == [:used_up_allowance]
+  expect world.programs[cloud].held <= 1s and world.got_away(cloud)
+}
+
+test "running out is reported once, until the reader has had all of its time in hand again" {
+  var world = detectors(Terms { time: 1s, percent: 20 })
+  for times in 1..=2 {
+    world.programs[cloud].offset = world.programs[crop].offset
+    world.run(20s)
+    expect world.shortfalls() == List.filled(times, events.Change.used_up_for_now(67))
+  }
+}
+
+test "the figure is given however the pause ends, if the reader still has a group" {
+  var world = detectors(Terms { time: 100ms, percent: 20 })
+  _ = world.run_until(now => now.programs[cloud].stopped_for is not none)
+  _ = tasks.sleep(75ms)
+  ending = each("guard", "shutdown", "close", "exit")
+  match ending {
+    "guard" => {
+      world.programs[cloud].stopped_for = none
+      _ = tasks.sleep(1m)
+      for edit program in world.programs { program.live(1m, world.fleet.policy) }
+    }
+    "shutdown" => world.fleet.release_all(edit world.log)
+    "close" => world.programs[cloud].file = none
+    else => world.programs[cloud].start_time += 1
+  }
+
+  world.step()
+  needed: Int? = if ending is "guard" | "shutdown" { 67 } else { none }
+  expect world.shortfalls() == [:used_up_for_now(needed)]
+}

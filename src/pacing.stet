@@ -49,6 +49,25 @@ fn time_in_front(reader: Reader, readers: [Reader]) -> Duration {
   longest
 }
 
+// How much faster a reader is than the rear of its group, if it has one. That's also the share of
+// its scanning time that it has to be held for, to keep with the group.
+pub fn percent_needed(reader: Reader, readers: [Reader]) -> Int? {
+  group = try reader.group
+  own = place_of(reader)
+  var rear = own
+  for other in readers {
+    if other.group == group and place_of(other) < rear { rear = place_of(other) }
+  }
+
+  ((own.1 / rear.1 - 1.0) * 100.0).round().to_int_clamped(0, Int.max_value())
+}
+
+// Of two members at the same offset, the slower is about to be behind.
+fn place_of(member: Reader) -> (Int, F64) {
+  offset = member.offset() else panic("a member is scanning")
+  (offset, member.speed() else panic("a member's speed is known"))
+}
+
 type Order = carry_on | pause(Pause) | spare | resume(Release)
 
 // A leader is held until half of its lead is gone, so that it isn't paused again at once.
@@ -86,12 +105,18 @@ fn order_for(
 pub fn release(
   edit reader: Reader,
   why: Release,
+  needed: Int?,  // from percent_needed, in case it has run out
   edit log: List<Event>,
   ran_by: MonotonicTime? = none,
 ) {
   held = brakes.resume(edit reader, ran_by)
   log.push(events.about(reader, :resumed(held, why)))
-  if reader.allowance.is_used_up { log.push(events.about(reader, :used_up_allowance)) }
+  if reader.allowance.is_used_up and reader.allowance.shortfalls == 1 {
+    earns = reader.allowance.terms.percent > 0
+    log.push(
+      events.about(reader, if earns { :used_up_for_now(needed) } else { :used_up_allowance })
+    )
+  }
 }
 
 fn hold(
@@ -160,7 +185,10 @@ pub fn pace(edit readers: [Reader], policy: Policy, seen_at: MonotonicTime, edit
       :carry_on => {}
       :pause(pause) => hold(edit readers[at], pause, lead, seen_at, edit log)
       :spare => spare(edit readers[at], edit log)
-      :resume(why) => release(edit readers[at], why, edit log)
+      :resume(why) => {
+        needed = percent_needed(readers[at], readers)
+        release(edit readers[at], why, needed, edit log)
+      }
     }
   }
 }

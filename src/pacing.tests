@@ -158,3 +158,12 @@ test "nobody is stopped if telling the guard outlasts the look, or the pause its
   readers[1].allowance = allowances.Allowance.new(Terms { time: 1h }, max_pause: max_pause)
   with Guard = SlowGuard { delay_ms } { expect signals(edit readers).size == stops }
 }
+
+test "what a reader needs goes by its group's rear, and the slower of two that tie for it" {
+  var readers = group_at([100, 200, 5000, 5000, 2])
+  _ = tasks.sleep(1s)
+  for at, offset in [499, 499, 5499, 5099, 3] { readers[at].move_to(offset) }
+  readers[4].leave()
+  expect readers.map(reader => reader.speed()) == [200.0, 150.0, 250.0, 50.0, 1.0]
+  expect readers.map(reader => percent_needed(reader, readers)) == [33, 0, 67, 0, none]
+}

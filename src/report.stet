@@ -85,6 +85,9 @@ pub fn event_line(event: Event, names: FileNames) -> Text {
     :paused(lead) => "is paused, {size(lead)} ahead"
     :resumed(held, why) => "resumes after {seconds(held)}: {release_text(why)}"
     :used_up_allowance => "has used up its allowance, and won't be paused again"
+    :used_up_for_now(none) => "has used up its allowance for now"
+    :used_up_for_now(some(percent)) =>
+      "has used up its allowance for now: keeping with its group takes about {percent}%"
     :refused_signal => "may not be signaled, and won't be paused"
     :spared => "is a shell's job, and won't be paused: start it with setsid, or give --pause-jobs"
     :summed_up(tally, true) => "in all: {tally_text(tally)}"

@@ -17,6 +17,9 @@ test line {
   :left(first, :broke(:stalled)) => "cloud[41] leaves group 1: it stalled"
   :paused(3 << 20)               => "cloud[41] is paused, 3.0 MiB ahead"
   :resumed(1250us, :caught_up)   => "cloud[41] resumes after 0.001s: the rear caught up"
+  :used_up_allowance             => "cloud[41] has used up its allowance, and won't be paused again"
+  :used_up_for_now(67)           => "cloud[41] has used up its allowance for now: keeping with its group takes about 67%"
+  :used_up_for_now(none)         => "cloud[41] has used up its allowance for now"
   :spared                        => "cloud[41] is a shell's job, and won't be paused: start it with setsid, or give --pause-jobs"
 }
 
