@@ -427,6 +427,12 @@ test "a leader that earns enough stays with its group" {
   expect world.log.all(event => event.change is :joined(_) | :paused(_) | :resumed(_, _))
 }
 
+test "by default, they're still together after ten minutes" {
+  var world = detectors(Policy {}.allowance)
+  world.run(10m)
+  expect world.groups() == [1, 1] and world.widest_gap < 12 << 20
+}
+
 test "a leader that earns too little runs out, is paused less often, and gets away" {
   var world = detectors(Terms { time: 1s, percent: 20 })
   ran_out = world.run_until(now => now.allowance_of(cloud).is_used_up)

@@ -1,7 +1,38 @@
 // The allowances that the operator can give.
+import time { parse_duration }
 
 // A process starts with `time` in hand, and earns `percent` of its scanning time. That's 0 for a
 // total that's never refilled.
 pub data Terms { time: Duration, percent: Rate = 0 }
 
 pub type Rate = Int where 0 <= it <= 1000
+
+pub const default_terms = Terms { time: 60s, percent: 100 }
+
+pub Terms is Shown {
+  fn text(self) -> Text {
+    if @percent == 0 { "{@time}" } else { "{@time}+{@percent}%" }
+  }
+}
+
+pub Terms is FromText {
+  misfit = "must be a TIME of 0s or more, or TIME+PERCENT% with at least 100ms and a whole PERCENT from 1 to 1000, such as 10s+20%"
+
+  fn read(text: Str) -> Terms? { parse_terms(text) }
+}
+
+// Reads TIME or TIME+PERCENT%.
+fn parse_terms(text: Str) -> Terms? {
+  if text.strip_suffix("%") is some(sum) {
+    (start, some(digits)) = sum.cut_last('+') else return none
+    terms = Terms {
+      time: try parse_duration(start),
+      percent: try Rate.of(try digits.parse_digits(10)),
+    }
+
+    return if terms.time >= 100ms and terms.percent >= 1 { terms } else { none }
+  }
+
+  total = try parse_duration(text)
+  if total >= 0s { Terms { time: total } } else { none }
+}

@@ -52,9 +52,10 @@ data Options {
   lead: ByteCount = ByteCount { bytes: defaults.lead },
   // group readers that are at most this far apart
   reach: ByteCount = ByteCount { bytes: defaults.reach },
-  allowance: Allowed = defaults.allowance.time,  // hold each process for at most this long in all
-  max_pause: PauseLimit = defaults.max_pause,    // hold it for at most this long at a time
-  stall: Period = defaults.stall,                // drop a reader that stands still for this long
+  // hold each process for at most TIME, plus PERCENT of its scanning time
+  allowance: Terms = defaults.allowance,
+  max_pause: PauseLimit = defaults.max_pause,  // hold it for at most this long at a time
+  stall: Period = defaults.stall,              // drop a reader that stands still for this long
   // a reader is slow below this share of the fastest's speed
   slow: Percent = defaults.slow_percent,
   patience: Allowed = defaults.patience,  // split off a reader that's slow for this long
@@ -69,6 +70,7 @@ Options is cli.Cli {
   pid as "--pid PID"
   lead as "--lead SIZE"
   reach as "--reach SIZE"
+  allowance as "--allowance TIME[+PERCENT%]"
   slow as "--slow PERCENT"
 }
 
@@ -97,7 +99,7 @@ fn Options.policy(self) -> Policy {
   Policy {
     lead: @lead.bytes,
     reach: @reach.bytes,
-    allowance: Terms { time: @allowance },
+    allowance: @allowance,
     max_pause: @max_pause,
     stall: @stall,
     slow_percent: @slow,
@@ -110,7 +112,7 @@ spec fn Options.asks_for(self, plan: Plan) -> Bool {
   plan.only.map(process => process.pid) == @pid
     and plan.policy.lead == @lead.bytes
     and plan.policy.reach == @reach.bytes
-    and plan.policy.allowance == Terms { time: @allowance }
+    and plan.policy.allowance == @allowance
     and plan.policy.max_pause == @max_pause
     and plan.policy.stall == @stall
     and plan.policy.slow_percent == @slow

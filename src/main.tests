@@ -33,3 +33,13 @@ test "an option that's out of range is refused by name" with scenarios {
     expect run_command("").exit_code == 2
   })
 }
+
+test "a malformed allowance is refused, with the forms that it can take" with scenarios {
+  with_tool(() => {
+    for value in ["50%", "1s+50", "1s+0%", "1s+1001%", "1s+2.5%", "99ms+50%"] {
+      outcome = run_command("strip --allowance {value}")
+      expect outcome.exit_code == 2 and outcome.stderr.contains("--allowance")
+      expect outcome.stderr.contains("at least 100ms and a whole PERCENT from 1 to 1000")
+    }
+  })
+}
