@@ -117,3 +117,9 @@ pub fn Allowance.earn(edit self, since: MonotonicTime, until: MonotonicTime) {
 pub fn Allowance.held(self, now: MonotonicTime) -> Duration {
   if @pause is some(pause) { @spent + (now - pause.since) } else { @spent }
 }
+
+// What the reader has left, counting a pause that's under way. It has nothing while it's in debt.
+pub fn Allowance.in_hand(self, now: MonotonicTime) -> Duration {
+  under_way = if @pause is some(pause) and pause.since < now { now - pause.since } else { 0s }
+  max(@balance - under_way, 0s)
+}

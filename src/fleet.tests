@@ -9,6 +9,7 @@ import ./brakes { Guard }
 import ./grants { Terms }
 import ./machine { FakeGuard }
 import ./readers { Standing }
+import ./report
 import ./scans { Cursor, FileId }
 
 const tuning = Policy {
@@ -44,6 +45,7 @@ data Program {
   is_halted: Bool = false,  // by someone else
   is_grouped: Bool = false,
   held: Duration = 0s,
+  scanned: Duration = 0s,
   // The most by which its time held exceeds its share of its scanning, in any stretch up to now.
   excess: Duration = 0s,
   idle: Duration = 0s,
@@ -70,6 +72,7 @@ fn Program.live(edit self, time: Duration, policy: Policy) {
     @offset += speed * time.micros() / 1000
     @idle = if speed == 0 { @idle + time } else { 0s }
     if @is_grouped and not @is_halted {
+      @scanned += time
       @excess = max(@excess - time * policy.allowance.percent / 100, 0s)
     }
   }
@@ -282,7 +285,7 @@ test "the totals are what the programs went through, even after one exits" {
 
   pauses = world.log.count(event => event.change is :resumed(_, _))
   expect pauses > 0 and world.fleet.tally() == Tally { readers: 3, pauses, held }
-  expect world.log.any(event => event.pid == 12 and event.change is :summed_up(_, true))
+  expect world.log.any(event => event.pid == 12 and event.change is :summed_up(_, _, true))
 }
 
 fn World.spared(self) -> List<Int> {
@@ -415,6 +418,14 @@ fn World.run_until(edit self, is_done: fn(World) -> Bool) -> Duration {
   }
 }
 
+fn World.listing(self) -> Text {
+  report.group_lines(@fleet.readers, Map.of_pairs([(File.strip.id, "strip")])).join("\n")
+}
+
+fn World.summary(self, at: Int) -> Text {
+  report.event_line(events.summing_up(@fleet.readers[at]), Map())
+}
+
 fn World.got_away(self, at: Int) -> Bool {
   @log.any(event => event.pid == 10 + at and event.change is :left(_, :out_of_reach))
 }
@@ -425,6 +436,13 @@ test "a leader that earns enough stays with its group" {
   expect world.groups() == [1, 1] and world.widest_gap < 12 << 20
   expect 7.5s < world.programs[cloud].held < 7.9s and world.programs[crop].held == 0s
   expect world.log.all(event => event.change is :joined(_) | :paused(_) | :resumed(_, _))
+
+  world.fleet.release_all(edit world.log)
+  leader = world.programs[cloud]
+  share = (100.0 * leader.held.float_seconds() / leader.scanned.float_seconds()).round()
+  expect 60.0 <= share <= 64.0
+  expect world.summary(cloud).contains("s, {share}% of its scanning time)")
+  expect world.summary(crop).contains("0 pauses (0.000s, 0% of its scanning time)")
 }
 
 test "by default, they're still together after ten minutes" {
@@ -446,6 +464,7 @@ test "a long time without pauses saves up no more than the time that was given" 
   var world = detectors(Terms { time: 1s, percent: 10 })
   world.programs[cloud].speed = mib_per_second(12)
   world.run(20s)
+  expect world.listing().count("1.000s in hand") == 2
   world.programs[cloud].speed = mib_per_second(20)
   world.run(8s)
   expect 1s < world.programs[cloud].held <= 1.64s

@@ -76,6 +76,7 @@ pub fn Reader.file(self) -> FileId? { @tracker.scan?.cursor.file }
 pub fn Reader.offset(self) -> Offset? { @tracker.scan?.cursor.offset }
 pub fn Reader.speed(self) -> F64? { (try @tracker.scan).speed() }
 pub fn Reader.is_paused(self) -> Bool { @allowance.pause is not none }
+pub fn Reader.in_hand(self) -> Duration { @allowance.in_hand(@last_look) }
 
 // Whether this is the same process as `earlier`, with the allowance that it had.
 pub spec fn Reader.continues(self, earlier: Reader) -> Bool {

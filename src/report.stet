@@ -39,8 +39,13 @@ table release_text(release: Release) -> Str {
   :shutting_down => "convoy is stopping"
 }
 
-fn tally_text(tally: Tally) -> Text {
-  pauses = "{tally.pauses.with_noun("pause", "pauses")} ({seconds(tally.held)})"
+fn share_text(held: Duration, scanning_time: Duration) -> Text {
+  if scanning_time == 0s { return "" }
+  ", {(held * 100 + scanning_time / 2) / scanning_time}% of its scanning time"
+}
+
+fn tally_text(tally: Tally, share: Str = "") -> Text {
+  pauses = "{tally.pauses.with_noun("pause", "pauses")} ({seconds(tally.held)}{share})"
   reads = tally.reads else return "{pauses}, reads not measured"
   "{pauses}, {size(reads.requested)} read, {size(reads.from_storage)} from storage"
 }
@@ -66,7 +71,8 @@ fn as_member(reader: Reader) -> Member? {
   speed = reader.speed() else panic("a member's speed is known")
   per_second = size(speed.to_int_clamped(0, Int.max_value()))
   state = state_text(reader.is_paused(), reader.condition, reader.standing)
-  text = "{label(reader.name, reader.process.pid)} at {size(offset)} ({per_second}/s{state})"
+  details = "{per_second}/s, {seconds(reader.in_hand())} in hand{state}"
+  text = "{label(reader.name, reader.process.pid)} at {size(offset)} ({details})"
   Member { group, offset, text }
 }
 
@@ -90,8 +96,10 @@ pub fn event_line(event: Event, names: FileNames) -> Text {
       "has used up its allowance for now: keeping with its group takes about {percent}%"
     :refused_signal => "may not be signaled, and won't be paused"
     :spared => "is a shell's job, and won't be paused: start it with setsid, or give --pause-jobs"
-    :summed_up(tally, true) => "in all: {tally_text(tally)}"
-    :summed_up(tally, false) => "in all: {tally_text(tally)}; its offset was never seen to advance"
+    :summed_up(tally, scanning_time, has_scanned) => {
+      totals = "in all: {tally_text(tally, share_text(tally.held, scanning_time))}"
+      if has_scanned { totals } else { "{totals}; its offset was never seen to advance" }
+    }
   }
 
   "{label(event.name, event.pid)} {what}"

@@ -60,9 +60,29 @@ test "groups are listed in order, each from its rear" {
     reader(8, 200, first),
   ]
   expect group_lines(readers, names()) == [
-    "group 1 on strip.raw: r[8] at 400 B (200 B/s), r[6] at 600 B (300 B/s)",
-    "group 2 on strip.raw: r[5] at 20 B (10 B/s)",
+    "group 1 on strip.raw: r[8] at 400 B (200 B/s, 60.000s in hand), r[6] at 600 B (300 B/s, 60.000s in hand)",
+    "group 2 on strip.raw: r[5] at 20 B (10 B/s, 60.000s in hand)",
   ]
+}
+
+test "what's in hand goes down during a pause, but never below zero" {
+  (elapsed, in_hand) = each((0s, "60.000s"), (55_751ms, "4.250s"), (2m, "0.000s"))
+  var leader = reader(5, 10, first)
+  last_look = Clock.monotonic() + 2s
+  leader.allowance.begin(leader.allowance.next_pause(last_look + 1ms) else panic("it has time"))
+  sighting = Sighting { name: "r", condition: :stopped, cursors: leader.tracker.last_seen }
+  _ = leader.observe(sighting, last_look + elapsed, Policy {})
+  expect group_lines([leader], names())
+    == ["group 1 on strip.raw: r[5] at 20 B (10 B/s, {in_hand} in hand, paused)"]
+}
+
+test "a reader's time held is a rounded share of its scanning time, if it had any" {
+  tally = Tally { pauses: 10, held: 2399ms }
+  expect line(:summed_up(tally, 5.9s, true))
+    == "cloud[41] in all: 10 pauses (2.399s, 41% of its scanning time), reads not measured"
+  expect line(:summed_up(Tally {}, 1s, true))
+    .contains("0 pauses (0.000s, 0% of its scanning time),")
+  expect line(:summed_up(Tally {}, 0s, each(false, true))).contains("0 pauses (0.000s),")
 }
 
 test state_text {
