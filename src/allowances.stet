@@ -15,16 +15,16 @@ pub data Pause { since: MonotonicTime, until: MonotonicTime }
 pub fn Pause.limit(self) -> MonotonicTime { @until + slack }
 
 pub type Allowance {
-  pub readonly terms: Terms,
+  pub readonly terms: Terms? = none,  // until its reader first joins a group
   pub readonly max_pause: Duration,
   // before any pause that's under way, and below 0 after a late one
-  pub readonly balance: Duration,
+  pub readonly balance: Duration = 0s,
   pub readonly scanned: Duration = 0s,  // its scanning time so far
   pub readonly spent: Duration = 0s,    // in pauses that have ended
   pub readonly pauses: Int = 0,         // how many those were
   pub readonly pause: Pause? = none,
-  pub readonly is_used_up: Bool,     // it has run out, and hasn't earned enough since
-  pub readonly shortfalls: Int = 0,  // how often it has run out since it was last full
+  pub readonly is_used_up: Bool = false,  // it has run out, and hasn't earned enough since
+  pub readonly shortfalls: Int = 0,       // how often it has run out since it was last full
   rests_until: MonotonicTime = MonotonicTime.distant_past(),
   counted_until: MonotonicTime = MonotonicTime.distant_past(),  // as spent or as scanned
 }
@@ -46,11 +46,20 @@ pub spec fn Allowance.continues(self, earlier: Allowance) -> Bool {
     and (earlier.pause is none or @pause == earlier.pause or @pauses > earlier.pauses)
 }
 
-pub fn Allowance.new(terms: Terms, max_pause: Duration) -> Allowance {
-  claim result.terms == terms and result.max_pause == max_pause
+// It allows no pause until it has been granted.
+pub fn Allowance.new(max_pause: Duration) -> Allowance {
+  claim result.terms is none and result.max_pause == max_pause
   claim result.spent == 0s and result.pause is none
 
-  Allowance { terms, max_pause, balance: terms.time, is_used_up: terms.time <= slack }
+  Allowance { max_pause }
+}
+
+pub fn Allowance.grant(edit self, terms: Terms) {
+  require @terms is none
+
+  @terms = terms
+  @balance = terms.time
+  @is_used_up = terms.time <= slack
 }
 
 // The longest pause that may begin now and be over at `end_by`, if there's room for one.
@@ -103,14 +112,15 @@ pub fn Allowance.end(edit self, ended: MonotonicTime) -> Duration {
 
 // Credits the reader for scanning between two looks, apart from any time that it was paused.
 pub fn Allowance.earn(edit self, since: MonotonicTime, until: MonotonicTime) {
+  terms = @terms else return
   time = until - max(since, @counted_until)
   if @pause is not none or time <= 0s { return }
 
   @counted_until = until
   @scanned += time
-  @balance = min(@balance + time * @terms.percent / 100, @terms.time)
-  if @balance >= min(@max_pause, @terms.time) and @balance > slack { @is_used_up = false }
-  if @balance == @terms.time { @shortfalls = 0 }
+  @balance = min(@balance + time * terms.percent / 100, terms.time)
+  if @balance >= min(@max_pause, terms.time) and @balance > slack { @is_used_up = false }
+  if @balance == terms.time { @shortfalls = 0 }
 }
 
 // All the time that the reader has been held, counting a pause that's under way.

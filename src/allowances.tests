@@ -1,5 +1,11 @@
+fn granted(terms: Terms, max_pause: Duration) -> Allowance {
+  var allowance = Allowance.new(max_pause)
+  allowance.grant(terms)
+  allowance
+}
+
 test "pauses are brief, and stop when the allowance is used up" {
-  var allowance = Allowance.new(Terms { time: 1s }, max_pause: 400ms), now = Clock.monotonic()
+  var allowance = granted(Terms { time: 1s }, max_pause: 400ms), now = Clock.monotonic()
   var lengths = List<Duration>()
   while allowance.next_pause(now) is some(pause) {
     allowance.begin(pause)
@@ -14,12 +20,12 @@ test "pauses are brief, and stop when the allowance is used up" {
 }
 
 test "an allowance of nothing, or of just the slack, allows no pause" {
-  allowance = Allowance.new(Terms { time: each(0s, 25ms) }, max_pause: 1s)
+  allowance = granted(Terms { time: each(0s, 25ms) }, max_pause: 1s)
   expect allowance.next_pause(Clock.monotonic()) is none and allowance.is_used_up
 }
 
 test "a pause is charged for the time that it really took" {
-  var allowance = Allowance.new(Terms { time: 1s }, max_pause: 1s)
+  var allowance = granted(Terms { time: 1s }, max_pause: 1s)
   start = Clock.monotonic()
   pause = allowance.next_pause(start) else panic("nothing is spent")
   allowance.begin(pause)
@@ -38,7 +44,7 @@ test "pauses that end within their slack never exceed the allowance" (
   lateness: List<Lateness>,
 ) {
   total = Duration.from_ms(total_ms)
-  var allowance = Allowance.new(Terms { time: total }, max_pause: 500ms)
+  var allowance = granted(Terms { time: total }, max_pause: 500ms)
   var now = Clock.monotonic()
   var held = 0s
   for late_ms in lateness {
@@ -57,7 +63,7 @@ test "pauses that end within their slack never exceed the allowance" (
 type Account { allowance: Allowance, now: MonotonicTime }
 
 fn account_of(time: Duration, percent: grants.Rate) -> Account {
-  allowance = Allowance.new(Terms { time, percent }, max_pause: 500ms)
+  allowance = granted(Terms { time, percent }, max_pause: 500ms)
   Account { allowance, now: Clock.monotonic() }
 }
 

@@ -1,6 +1,7 @@
 // All the readers, and the step that's taken after each look at them.
 import ./brakes
 import ./events { Event }
+import ./grants
 import ./groups
 import ./pacing
 import ./policy { Policy }
@@ -21,9 +22,14 @@ pub type Fleet {
     every second in 0..first { @readers[first].process != @readers[second].process }
   }
 
-  // Each allowance is the one that the operator set.
+  // Each allowance is one that the operator set for that process.
   claim every reader in @readers {
-    reader.allowance.terms == @policy.allowance and reader.allowance.max_pause == @policy.max_pause
+    reader.allowance.max_pause == @policy.max_pause
+      and if reader.allowance.terms is some(terms) {
+        any name: Text {
+          terms == grants.terms_for(@policy.grants, reader.process, name)
+        }
+      }
   }
 
   claim every method { @policy == old @policy }
@@ -69,6 +75,14 @@ fn Fleet.add_new(edit self, sightings: Map<ProcessId, Sighting>, now: MonotonicT
     }
 
     if not known.has(process) { @readers.push(Reader.new(process, @policy, now)) }
+  }
+}
+
+// Gives an allowance to each reader that has just joined its first group.
+fn Fleet.grant_allowances(edit self) {
+  for edit reader in @readers {
+    if reader.group is none or reader.allowance.terms is not none { continue }
+    reader.allowance.grant(grants.terms_for(@policy.grants, reader.process, reader.name))
   }
 }
 
@@ -208,6 +222,7 @@ pub fn Fleet.step(
   observe_all(edit @readers, sightings, now, @policy, edit log)
   groups.regroup(edit @readers, edit @groups_founded, @policy, now - @last_step, edit log)
   @last_step = now
+  @grant_allowances()
   pacing.pace(edit @readers, @policy, began, edit log)
 }
 

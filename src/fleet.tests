@@ -6,7 +6,7 @@ import tasks
 import unix { FakeProcess, FileControl, FileInfo, Process, ProcessControl }
 import ./allowances
 import ./brakes { Guard }
-import ./grants { Terms }
+import ./grants { Grant, Terms }
 import ./machine { FakeGuard }
 import ./readers { Standing }
 import ./report
@@ -15,13 +15,17 @@ import ./scans { Cursor, FileId }
 const tuning = Policy {
   lead: 1000,
   reach: 8000,
-  allowance: Terms { time: 4s },
+  grants: [Grant { terms: Terms { time: 4s } }],
   max_pause: 300ms,
   stall: 1s,
   patience: 2s,
 }
 
 const interval = 50ms
+
+fn give(time: Duration, percent: grants.Rate = 0, take to: grants.Who = :anyone) -> Grant {
+  Grant { who: to, terms: Terms { time, percent } }
+}
 
 table File | id: FileId {
   strip    | FileId { device: 1, inode: 7 }
@@ -33,6 +37,7 @@ with Fs, Disk, FileInfo, FileControl = FakeDisk.new(),
   Process, ProcessControl = FakeProcess { live_pids: [10, 11, 12, 13] }
 
 data Program {
+  name: Text,
   speed: Int,  // in bytes a millisecond
   file: File? = :strip,
   descriptor: Int = 3,
@@ -44,6 +49,7 @@ data Program {
   stopped_for: Duration? = none,
   is_halted: Bool = false,  // by someone else
   is_grouped: Bool = false,
+  terms: Terms? = none,  // those that it's due, once it has joined a group
   held: Duration = 0s,
   scanned: Duration = 0s,
   // The most by which its time held exceeds its share of its scanning, in any stretch up to now.
@@ -55,9 +61,12 @@ data Program {
 
 type World { programs: List<Program>, fleet: Fleet, log: List<Event> = [], widest_gap: Int = 0 }
 
+const names: List<Text> = ["cloud", "crop", "water", "cloud"]
+
 fn world_of(speeds: [Int], policy: Policy = tuning) -> World {
   sim.set_max_delay(0ms)  // The programs' clocks only move during the sleep between steps.
-  World { programs: speeds.map(speed => Program { speed }), fleet: Fleet.new(policy) }
+  programs = List.filled_by(speeds.size, at => Program { name: names[at], speed: speeds[at] })
+  World { programs, fleet: Fleet.new(policy) }
 }
 
 fn Program.live(edit self, time: Duration, policy: Policy) {
@@ -71,11 +80,30 @@ fn Program.live(edit self, time: Duration, policy: Policy) {
   } else {
     @offset += speed * time.micros() / 1000
     @idle = if speed == 0 { @idle + time } else { 0s }
-    if @is_grouped and not @is_halted {
+    if @is_grouped and not @is_halted and @terms is some(terms) {
       @scanned += time
-      @excess = max(@excess - time * policy.allowance.percent / 100, 0s)
+      @excess = max(@excess - time * terms.percent / 100, 0s)
     }
   }
+}
+
+fn Program.terms_due(self, pid: Int, given: [Grant]) -> Terms {
+  var best = Terms { time: 60s, percent: 100 }, best_rank = 1
+  for grant in given {
+    rank = match grant.who {
+      :process(process) if process.pid == pid and process.start_time == @start_time => 3
+      :named(name) if name == @name => 2
+      :anyone => 1
+      else => 0
+    }
+
+    if rank >= best_rank {
+      best = grant.terms
+      best_rank = rank
+    }
+  }
+
+  best
 }
 
 fn Program.cursor(self) -> Cursor? {
@@ -99,7 +127,7 @@ fn World.sightings(self) -> Map<ProcessId, Sighting> {
   var sightings = Map<ProcessId, Sighting>()
   for at, program in @programs {
     var sighting = Sighting {
-      name: "p{at}",
+      name: program.name,
       standing: program.standing,
       cursors: program.left_open,
     }
@@ -145,7 +173,7 @@ fn World.check_rules(self) {
     }
 
     if is_rearmost or program.standing is :job | :hidden { expect program.stopped_for is none }
-    expect program.excess <= policy.allowance.time
+    expect program.excess <= (program.terms?.time else 0s)
     if program.has_broken_scan or program.idle >= policy.stall { expect numbers[at] == 0 }
 
     // Pauses can only hide a stall for so long.
@@ -159,18 +187,29 @@ fn World.step(edit self) {
   @deliver_signals()
   @check_rules()
   for at, number in @groups() {
-    @programs[at].has_broken_scan = false
-    @programs[at].is_grouped = number != 0
+    edit program = @programs[at]
+    program.has_broken_scan = false
+    program.is_grouped = number != 0
+    if program.is_grouped and program.terms is none {
+      program.terms = program.terms_due(10 + at, @fleet.policy.grants)
+    }
+
+    reader = @fleet.readers.first_where(each => each.process.pid == 10 + at) else panic("it's seen")
+    expect reader.allowance.terms == program.terms
+    expect reader.allowance.scanned <= program.scanned
   }
 
   @widest_gap = max(@widest_gap, (@programs[1].offset - @programs[0].offset).abs())
 }
 
-fn World.wait_for_look(edit self) {
-  wait = @fleet.next_step(interval) - Clock.monotonic()
-  _ = tasks.sleep(wait)
-  for edit program in @programs { program.live(wait, @fleet.policy) }
+// A sleep is rounded up to the millisecond, so the programs go by the clock.
+fn World.wait(edit self, time: Duration) {
+  start = Clock.monotonic()
+  _ = tasks.sleep(time)
+  for edit program in @programs { program.live(Clock.monotonic() - start, @fleet.policy) }
 }
+
+fn World.wait_for_look(edit self) { @wait(@fleet.next_step(interval) - Clock.monotonic()) }
 
 fn World.run(edit self, time: Duration) {
   end = Clock.monotonic() + time
@@ -186,7 +225,7 @@ test "readers that would drift apart are kept together, at no cost to the slowes
   expect paced.groups() == [1, 1, 1] and paced.widest_gap <= 1000 + 50
   expect paced.programs[0].held == 0s
 
-  var free = world_of([4, 5, 6], Policy { ..tuning, allowance: Terms { time: 0s } })
+  var free = world_of([4, 5, 6], Policy { ..tuning, grants: [give(0s)] })
   free.run(10s)
   expect free.widest_gap == 10_000
 }
@@ -244,7 +283,7 @@ test "a paused leader goes on before a fast rear can pass it" {
 }
 
 test "a group splits in two when half of it slows down, and each half is paced" {
-  var world = world_of([8, 8, 8, 8], Policy { ..tuning, allowance: Terms { time: 1h } })
+  var world = world_of([8, 8, 8, 8], Policy { ..tuning, grants: [give(1h)] })
   world.run(1s)
   for at, speed in [2, 3] { world.programs[at].speed = speed }
   world.run(30s)
@@ -257,8 +296,7 @@ test "a pause that the guard ended isn't charged for the time that this program 
   world.programs[1].offset = 3000  // This is far enough for a pause of full length.
   while world.programs[1].stopped_for is none { world.run(interval) }
   world.programs[1].stopped_for = none
-  _ = tasks.sleep(1m)
-  for edit program in world.programs { program.live(1m, tuning) }
+  world.wait(1m)
   world.step()
   expect world.fleet.readers[1].allowance.spent == tuning.max_pause
 }
@@ -307,7 +345,7 @@ test "a job is reported once, when it would first have been paused" {
 }
 
 test "a job that has no allowance isn't reported, since it wouldn't have been paused" {
-  var world = world_of([4, 5], Policy { ..tuning, allowance: Terms { time: 0s } })
+  var world = world_of([4, 5], Policy { ..tuning, grants: [give(0s)] })
   world.programs[1].standing = :job
   world.run(3s)
   expect world.spared() == []
@@ -326,13 +364,27 @@ type Mishap =
   | restart
   | become(Standing)
   | halt(Bool)
+  | rename(Who)
 
 type Mishaps = List<(Who, Mishap)> where it.size <= 24
 
 test "the rules hold whatever the programs do" (mishaps: Mishaps) { go_through(mishaps, tuning) }
 
 test "they hold too for an allowance that's earned" (mishaps: Mishaps, percent: grants.Rate) {
-  go_through(mishaps, Policy { ..tuning, allowance: Terms { time: 400ms, percent } })
+  go_through(mishaps, Policy { ..tuning, grants: [give(400ms, percent)] })
+}
+
+type Target = anyone | name_of(Who) | id_of(Who)
+type Gifts = List<(Target, u8, u8?)> where it.size <= 8
+
+test "and when each program has its own" (mishaps: Mishaps, gifts: Gifts) {
+  given = gifts.map(((target, time, percent)) => give(time * 10ms, percent else 0, match target {
+    :anyone => :anyone
+    :name_of(at) => :named(names[at])
+    :id_of(at) => :process(ProcessId { pid: 10 + at, start_time: 0 })
+  }))
+
+  go_through(mishaps, Policy { ..tuning, grants: given })
 }
 
 fn go_through(mishaps: Mishaps, policy: Policy) {
@@ -358,10 +410,15 @@ fn go_through(mishaps: Mishaps, policy: Policy) {
       :move_on => program.move_on()
       :become(standing) => program.standing = standing
       :halt(is_halted) => program.is_halted = is_halted and program.stopped_for is none
+      :rename(like) => program.name = names[like]
       :start_over => if program.file is some(file) and program.offset - 1 > tuning.lead {
         program.also_open(file)
       }
-      :restart => program = Program { speed: program.speed, start_time: program.start_time + 1 }
+      :restart => program = Program {
+        name: program.name,
+        speed: program.speed,
+        start_time: program.start_time + 1,
+      }
     }
 
     world.step()
@@ -398,13 +455,16 @@ test "at steady speeds, the rearmost isn't paused even between looks" (runners: 
 
 fn mib_per_second(speed: Int) -> Int { (speed << 20) / 1000 }
 
-// Cloud reads the strip at 20 MiB/s, and crop at 12.
-fn detectors(allowance: Terms) -> World {
-  world_of([20, 12].map(mib_per_second), Policy { lead: 8 << 20, reach: 32 << 20, allowance })
+// Cloud reads the strip at 20 MiB/s, and crop at 12. A third speed is water's, and a fourth is
+// another cloud's.
+fn detectors(given: [Grant], speeds: [Int] = [20, 12]) -> World {
+  world_of(speeds.map(mib_per_second), Policy { lead: 8 << 20, reach: 32 << 20, grants: given })
 }
 
 const cloud = 0
 const crop = 1
+const water = 2
+const other_cloud = 3
 
 fn World.allowance_of(self, at: Int) -> allowances.Allowance { @fleet.readers[at].allowance }
 
@@ -431,7 +491,7 @@ fn World.got_away(self, at: Int) -> Bool {
 }
 
 test "a leader that earns enough stays with its group" {
-  var world = detectors(Terms { time: 1s, percent: 100 })
+  var world = detectors([give(1s, percent: 100)])
   world.run(20s)
   expect world.groups() == [1, 1] and world.widest_gap < 12 << 20
   expect 7.5s < world.programs[cloud].held < 7.9s and world.programs[crop].held == 0s
@@ -446,13 +506,13 @@ test "a leader that earns enough stays with its group" {
 }
 
 test "by default, they're still together after ten minutes" {
-  var world = detectors(Policy {}.allowance)
+  var world = detectors([])
   world.run(10m)
   expect world.groups() == [1, 1] and world.widest_gap < 12 << 20
 }
 
 test "a leader that earns too little runs out, is paused less often, and gets away" {
-  var world = detectors(Terms { time: 1s, percent: 20 })
+  var world = detectors([give(1s, percent: 20)])
   ran_out = world.run_until(now => now.allowance_of(cloud).is_used_up)
   respite = world.run_until(now => now.programs[cloud].stopped_for is not none)
   got_away = ran_out + respite + world.run_until(now => now.got_away(cloud))
@@ -461,7 +521,7 @@ test "a leader that earns too little runs out, is paused less often, and gets aw
 }
 
 test "a long time without pauses saves up no more than the time that was given" {
-  var world = detectors(Terms { time: 1s, percent: 10 })
+  var world = detectors([give(1s, percent: 10)])
   world.programs[cloud].speed = mib_per_second(12)
   world.run(20s)
   expect world.listing().count("1.000s in hand") == 2
@@ -471,7 +531,7 @@ test "a long time without pauses saves up no more than the time that was given" 
 }
 
 test "a reader earns nothing while someone else has stopped it, even before it stalls" {
-  var world = detectors(Terms { time: 1s, percent: 20 })
+  var world = detectors([give(1s, percent: 20)])
   _ = world.run_until(now => now.allowance_of(cloud).is_used_up)
   before = world.allowance_of(cloud)
   world.programs[cloud].is_halted = true
@@ -483,7 +543,7 @@ test "a reader earns nothing while someone else has stopped it, even before it s
 }
 
 test "a reader earns in a group of its own" {
-  var world = detectors(Terms { time: 1s, percent: 20 })
+  var world = detectors([give(1s, percent: 20)])
   _ = world.run_until(now => now.allowance_of(cloud).is_used_up)
   world.programs[crop].file = none
   world.run(2s)
@@ -497,14 +557,14 @@ fn World.shortfalls(self) -> List<events.Change> {
 }
 
 test "a plain time is reported as used up for good" {
-  var world = detectors(Terms { time: 1s })
+  var world = detectors([give(1s)])
   world.run(20s)
   expect world.shortfalls() == [:used_up_allowance]
   expect world.programs[cloud].held <= 1s and world.got_away(cloud)
 }
 
 test "running out is reported once, until the reader has had all of its time in hand again" {
-  var world = detectors(Terms { time: 1s, percent: 20 })
+  var world = detectors([give(1s, percent: 20)])
   for times in 1..=2 {
     world.programs[cloud].offset = world.programs[crop].offset
     world.run(20s)
@@ -513,22 +573,65 @@ test "running out is reported once, until the reader has had all of its time in 
 }
 
 test "the figure is given however the pause ends, if the reader still has a group" {
-  var world = detectors(Terms { time: 100ms, percent: 20 })
+  var world = detectors([give(100ms, percent: 20)])
   _ = world.run_until(now => now.programs[cloud].stopped_for is not none)
-  _ = tasks.sleep(75ms)
+  world.wait(75ms)
   ending = each("guard", "shutdown", "close", "exit")
   match ending {
     "guard" => {
       world.programs[cloud].stopped_for = none
-      _ = tasks.sleep(1m)
-      for edit program in world.programs { program.live(1m, world.fleet.policy) }
+      world.wait(1m)
     }
     "shutdown" => world.fleet.release_all(edit world.log)
     "close" => world.programs[cloud].file = none
-    else => world.programs[cloud].start_time += 1
+    else => world.programs[cloud] = Program { name: "next", speed: 0, start_time: 1 }
   }
 
   world.step()
   needed: Int? = if ending is "guard" | "shutdown" { 67 } else { none }
   expect world.shortfalls() == [:used_up_for_now(needed)]
+}
+
+test "a name beats an allowance for anyone, and an id beats a name" {
+  given: List<Grant> = [give(0s, to: :named("cloud")), give(1s, percent: 100)]
+  var by_name = detectors(given, [20, 12, 16])
+  by_name.run(20s)
+  expect by_name.programs[cloud].held == 0s and by_name.got_away(cloud)
+  expect by_name.programs[water].held > 0s and by_name.groups() == [2, 1, 1]
+
+  own = give(1s, percent: 100, to: :process(ProcessId { pid: 10 + cloud, start_time: 0 }))
+  var by_id = detectors([own] + given, [20, 12, 16])
+  by_id.run(20s)
+  expect by_id.groups() == [1, 1, 1]
+}
+
+test "an allowance is kept under a new name, and earns nothing while the file is closed" {
+  var world = detectors([give(1s, percent: 20), give(60s, to: :named("water"))])
+  _ = world.run_until(now => now.allowance_of(cloud).is_used_up)
+  world.programs[cloud].file = none
+  world.run(10s)
+  world.programs[cloud].name = "water"
+  world.programs[cloud].file = :strip
+  world.programs[cloud].offset = world.programs[crop].offset
+  _ = world.run_until(now => now.programs[cloud].is_grouped)
+  expect world.fleet.readers[cloud].in_hand() < 200ms
+  for _ in 0..400 {
+    world.run(interval)
+    expect world.fleet.readers[cloud].in_hand() <= 1s
+  }
+}
+
+test "the name that counts is the one at the first joining, and not the one it was found under" {
+  var world = detectors([give(5s, to: :named("python3")), give(1s, to: :named("cloud"))])
+  world.programs[cloud].name = "python3"
+  world.run(200ms)
+  world.programs[cloud].name = "cloud"
+  world.run(200ms)
+  expect world.allowance_of(cloud).terms == Terms { time: 1s }
+}
+
+test "two processes of one name each have all of its allowance" {
+  var world = detectors([give(1s, to: :named("cloud"))], [20, 12, 12, 20])
+  world.run(20s)
+  for at in [cloud, other_cloud] { expect 900ms < world.programs[at].held <= 1s }
 }

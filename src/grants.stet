@@ -1,5 +1,6 @@
-// The allowances that the operator can give.
+// The allowances that the operator can give, and which of them a process gets.
 import time { parse_duration }
+import ./readers { ProcessId }
 
 // A process starts with `time` in hand, and earns `percent` of its scanning time. That's 0 for a
 // total that's never refilled.
@@ -8,6 +9,17 @@ pub data Terms { time: Duration, percent: Rate = 0 }
 pub type Rate = Int where 0 <= it <= 1000
 
 pub const default_terms = Terms { time: 60s, percent: 100 }
+
+pub type Who = anyone | named(Text) | process(ProcessId)
+
+pub data Grant { who: Who = :anyone, terms: Terms }
+
+pub fn terms_for(grants: [Grant], process: ProcessId, name: Str) -> Terms {
+  grants.last_where(grant => grant.who == :process(process))?.terms
+    else grants.last_where(grant => grant.who is :named(given) and given == name)?.terms
+    else grants.last_where(grant => grant.who is :anyone)?.terms
+    else default_terms
+}
 
 pub Terms is Shown {
   fn text(self) -> Text {

@@ -10,7 +10,7 @@ import unix { ProcessControl }
 import ./allowances
 import ./brakes { Guard }
 import ./fleet { Fleet }
-import ./grants { Terms }
+import ./grants { Grant, Terms }
 import ./guard
 import ./lookout
 import ./pacing
@@ -53,7 +53,7 @@ data Options {
   // group readers that are at most this far apart
   reach: ByteCount = ByteCount { bytes: defaults.reach },
   // hold each process for at most TIME, plus PERCENT of its scanning time
-  allowance: Terms = defaults.allowance,
+  allowance: Terms = grants.default_terms,
   max_pause: PauseLimit = defaults.max_pause,  // hold it for at most this long at a time
   stall: Period = defaults.stall,              // drop a reader that stands still for this long
   // a reader is slow below this share of the fastest's speed
@@ -99,7 +99,7 @@ fn Options.policy(self) -> Policy {
   Policy {
     lead: @lead.bytes,
     reach: @reach.bytes,
-    allowance: @allowance,
+    grants: [Grant { terms: @allowance }],
     max_pause: @max_pause,
     stall: @stall,
     slow_percent: @slow,
@@ -112,7 +112,7 @@ spec fn Options.asks_for(self, plan: Plan) -> Bool {
   plan.only.map(process => process.pid) == @pid
     and plan.policy.lead == @lead.bytes
     and plan.policy.reach == @reach.bytes
-    and plan.policy.allowance == @allowance
+    and plan.policy.grants == [Grant { terms: @allowance }]
     and plan.policy.max_pause == @max_pause
     and plan.policy.stall == @stall
     and plan.policy.slow_percent == @slow

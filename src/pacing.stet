@@ -112,7 +112,7 @@ pub fn release(
   held = brakes.resume(edit reader, ran_by)
   log.push(events.about(reader, :resumed(held, why)))
   if reader.allowance.is_used_up and reader.allowance.shortfalls == 1 {
-    earns = reader.allowance.terms.percent > 0
+    earns = reader.allowance.terms is some(terms) and terms.percent > 0
     log.push(
       events.about(reader, if earns { :used_up_for_now(needed) } else { :used_up_allowance })
     )

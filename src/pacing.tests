@@ -9,7 +9,7 @@ import ./readers { Condition, GroupId, ProcessId, Sighting, Standing }
 import ./scans { Cursor, FileId, Offset }
 
 const strip = FileId { device: 1, inode: 7 }
-const tuning = Policy { lead: 1000, allowance: Terms { time: 700ms } }
+const tuning = Policy { lead: 1000 }
 
 with Fs, Disk, FileInfo, FileControl = FakeDisk.new(),
   Guard = FakeGuard.new(),
@@ -34,6 +34,7 @@ fn group_at(offsets: [Offset]) -> List<Reader> {
     var reader = Reader.new(ProcessId { pid: 10 + at, start_time: 0 }, tuning, start)
     for back in reverse 0..3 { reader.move_to(offsets[at] - back, ago: back * 1s) }
     reader.join(GroupId { file: strip, number: 1 })
+    reader.allowance.grant(Terms { time: 700ms })
     reader
   })
 }
@@ -155,7 +156,8 @@ SlowGuard is Guard {
 test "nobody is stopped if telling the guard outlasts the look, or the pause itself" {
   (delay_ms, max_pause, stops) = each((300, 500ms, 0), (100, 100ms, 0), (100, 500ms, 1))
   var readers = group_at([100, 5000])
-  readers[1].allowance = allowances.Allowance.new(Terms { time: 1h }, max_pause: max_pause)
+  readers[1].allowance = allowances.Allowance.new(max_pause)
+  readers[1].allowance.grant(Terms { time: 1h })
   with Guard = SlowGuard { delay_ms } { expect signals(edit readers).size == stops }
 }
 

@@ -58,14 +58,14 @@ pub type Reader {
   }
 
 pub fn Reader.new(process: ProcessId, policy: Policy, now: MonotonicTime) -> Reader {
-  claim result.allowance.terms == policy.allowance
+  claim result.allowance.terms is none
   claim result.allowance.max_pause == policy.max_pause
 
   Reader {
     process,
     name: "",
     tracker: Tracker.new(),
-    allowance: Allowance.new(policy.allowance, policy.max_pause),
+    allowance: Allowance.new(policy.max_pause),
     meter: Meter.new(),
     last_move: now,
     last_look: now,

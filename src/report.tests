@@ -1,3 +1,4 @@
+import ./grants
 import ./meters { Reads }
 import ./policy { Policy }
 import ./readers { Pid, ProcessId, Sighting }
@@ -48,6 +49,7 @@ fn reader(pid: Pid, speed: Size, group: GroupId?) -> Reader {
   }
 
   if group is some(joined) { reader.join(joined) }
+  reader.allowance.grant(grants.default_terms)
   reader
 }
 
