@@ -23,7 +23,11 @@ const tuning = Policy {
 
 const interval = 50ms
 
-fn give(time: Duration, percent: grants.Rate = 0, take to: grants.Who = :anyone) -> Grant {
+fn give(
+  time: Duration,
+  percent: grants.Rate = 0,
+  take to: grants.Who<ProcessId> = :anyone,
+) -> Grant {
   Grant { who: to, terms: Terms { time, percent } }
 }
 

@@ -1,6 +1,7 @@
 // The allowances that the operator can give, and which of them a process gets.
+import system
 import time { parse_duration }
-import ./readers { ProcessId }
+import ./readers { Pid, ProcessId }
 
 // A process starts with `time` in hand, and earns `percent` of its scanning time. That's 0 for a
 // total that's never refilled.
@@ -10,9 +11,9 @@ pub type Rate = Int where 0 <= it <= 1000
 
 pub const default_terms = Terms { time: 60s, percent: 100 }
 
-pub type Who = anyone | named(Text) | process(ProcessId)
+pub type Who<Id> = anyone | named(Text) | process(Id)
 
-pub data Grant { who: Who = :anyone, terms: Terms }
+pub data Grant { who: Who<ProcessId> = :anyone, terms: Terms }
 
 pub fn terms_for(grants: [Grant], process: ProcessId, name: Str) -> Terms {
   grants.last_where(grant => grant.who == :process(process))?.terms
@@ -21,16 +22,49 @@ pub fn terms_for(grants: [Grant], process: ProcessId, name: Str) -> Terms {
     else default_terms
 }
 
-pub Terms is Shown {
+// One use of --allowance, whose process id hasn't been looked up yet.
+pub data Request { who: Who<Pid>, terms: Terms }
+
+// What the operator asked for, to get this.
+pub spec fn Grant.request(self) -> Request {
+  who: Who<Pid> = match @who {
+    :anyone => :anyone
+    :named(name) => :named(name)
+    :process(process) => :process(process.pid)
+  }
+
+  Request { who, terms: @terms }
+}
+
+pub Request is Shown {
   fn text(self) -> Text {
-    if @percent == 0 { "{@time}" } else { "{@time}+{@percent}%" }
+    earning = if @terms.percent == 0 { "" } else { "+{@terms.percent}%" }
+    match @who {
+      :anyone => "{@terms.time}{earning}"
+      :named(name) => "{name}={@terms.time}{earning}"
+      :process(pid) => "{pid}={@terms.time}{earning}"
+    }
   }
 }
 
-pub Terms is FromText {
-  misfit = "must be a TIME of 0s or more, or TIME+PERCENT% with at least 100ms and a whole PERCENT from 1 to 1000, such as 10s+20%"
+pub Request is FromText {
+  misfit = "must be [WHO=]TIME or [WHO=]TIME+PERCENT%, such as cloud=10s+20%. WHO is a name or a process id above 1, and TIME can't be negative. PERCENT is a whole number from 1 to 1000, and needs a TIME of at least 100ms"
 
-  fn read(text: Str) -> Terms? { parse_terms(text) }
+  fn read(text: Str) -> Request? {
+    match text.cut_last('=') {
+      (who, some(terms)) => Request { who: try parse_who(who), terms: try parse_terms(terms) }
+      (_, none) => Request { who: :anyone, terms: try parse_terms(text) }
+    }
+  }
+}
+
+// Linux cuts a process's name to this, even inside a character.
+const max_name_bytes = 15
+
+fn parse_who(text: Str) -> Who<Pid>? {
+  if text.is_empty() { return none }
+  if text.bytes.all(byte => byte.is_digit()) { return :process(try Pid.of(try text.to_int())) }
+  :named(system.raw_name_bytes(text).first_items(max_name_bytes).utf8_lossy())
 }
 
 // Reads TIME or TIME+PERCENT%.

@@ -10,7 +10,7 @@ import unix { ProcessControl }
 import ./allowances
 import ./brakes { Guard }
 import ./fleet { Fleet }
-import ./grants { Grant, Terms }
+import ./grants { Grant, Request }
 import ./guard
 import ./lookout
 import ./pacing
@@ -52,8 +52,9 @@ data Options {
   lead: ByteCount = ByteCount { bytes: defaults.lead },
   // group readers that are at most this far apart
   reach: ByteCount = ByteCount { bytes: defaults.reach },
-  // hold each process for at most TIME, plus PERCENT of its scanning time
-  allowance: Terms = grants.default_terms,
+  // [WHO=]TIME[+PERCENT%]: hold each process, or each with the name or id WHO, for at most TIME
+  // plus PERCENT of its scanning time (60s+100% by default)
+  allowance: List<Request>,
   max_pause: PauseLimit = defaults.max_pause,  // hold it for at most this long at a time
   stall: Period = defaults.stall,              // drop a reader that stands still for this long
   // a reader is slow below this share of the fastest's speed
@@ -70,7 +71,7 @@ Options is cli.Cli {
   pid as "--pid PID"
   lead as "--lead SIZE"
   reach as "--reach SIZE"
-  allowance as "--allowance TIME[+PERCENT%]"
+  allowance as "--allowance TERMS"
   slow as "--slow PERCENT"
 }
 
@@ -95,11 +96,11 @@ ByteCount is FromText {
   }
 }
 
-fn Options.policy(self) -> Policy {
+fn Options.policy(self, take granted: List<Grant>) -> Policy {
   Policy {
     lead: @lead.bytes,
     reach: @reach.bytes,
-    grants: [Grant { terms: @allowance }],
+    grants: granted,
     max_pause: @max_pause,
     stall: @stall,
     slow_percent: @slow,
@@ -112,7 +113,7 @@ spec fn Options.asks_for(self, plan: Plan) -> Bool {
   plan.only.map(process => process.pid) == @pid
     and plan.policy.lead == @lead.bytes
     and plan.policy.reach == @reach.bytes
-    and plan.policy.grants == [Grant { terms: @allowance }]
+    and plan.policy.grants.map(grant => grant.request()) == @allowance
     and plan.policy.max_pause == @max_pause
     and plan.policy.stall == @stall
     and plan.policy.slow_percent == @slow
@@ -121,6 +122,31 @@ spec fn Options.asks_for(self, plan: Plan) -> Bool {
     and plan.interval == @interval
     and plan.status_every == @status
     and plan.until_done == @until_done
+}
+
+// If the id won't do, this says why on standard error.
+fn find_process(pid: Pid) -> ProcessId? {
+  claim if result is some(process) { process.pid == pid }
+
+  process = lookout.identify(pid) catch e {
+    Log.line("convoy: can't watch process {pid}: {e}")
+    return none
+  }
+
+  if process is none { Log.line("convoy: {pid} is a thread, and not a process") }
+  process
+}
+
+fn grant_for(request: Request) -> Grant? {
+  claim if result is some(grant) { grant.request() == request }
+
+  who: grants.Who<ProcessId> = match request.who {
+    :anyone => :anyone
+    :named(name) => :named(name)
+    :process(pid) => :process(try find_process(pid))
+  }
+
+  Grant { who, terms: request.terms }
 }
 
 fn pace(plan: Plan) -> u8 {
@@ -159,17 +185,20 @@ fn main() -> u8 {
   for at, pid in options.pid {
     invariant only.map(process => process.pid) == options.pid[..at]
 
-    process = lookout.identify(pid) catch e {
-      return io.report(2, "convoy: can't watch process {pid}: {e}")
-    }
+    only.push(find_process(pid) else return 2)
+  }
 
-    only.push(process else return io.report(2, "convoy: {pid} is a thread, and not a process"))
+  var granted = List<Grant>()
+  for at, request in options.allowance {
+    invariant granted.map(grant => grant.request()) == options.allowance[..at]
+
+    granted.push(grant_for(request) else return 2)
   }
 
   plan = Plan {
     files: files.names,
     only,
-    policy: options.policy(),
+    policy: options.policy(granted),
     interval: options.interval,
     status_every: options.status,
     until_done: options.until_done,

@@ -10,8 +10,10 @@ test "a file or a process that can't be watched is refused" with scenarios {
     expect run_command("strip x")
       == CommandResult { exit_code: 2, stderr: "convoy: \"./x\": no such file or folder\n" }
     expect run_command(".").exit_code == 2
-    unknown = run_command("strip --pid 77")
-    expect unknown.exit_code == 2 and unknown.stderr.contains("can't watch process 77")
+    for options in ["--pid 77", "--allowance 77=1s"] {
+      unknown = run_command("strip {options}")
+      expect unknown.exit_code == 2 and unknown.stderr.contains("can't watch process 77")
+    }
   })
 }
 
@@ -36,10 +38,10 @@ test "an option that's out of range is refused by name" with scenarios {
 
 test "a malformed allowance is refused, with the forms that it can take" with scenarios {
   with_tool(() => {
-    for value in ["50%", "1s+50", "1s+0%", "1s+1001%", "1s+2.5%", "99ms+50%"] {
+    for value in ["50%", "1s+50", "1s+0%", "1s+1001%", "1s+2.5%", "99ms+50%", "=1s", "cloud="] {
       outcome = run_command("strip --allowance {value}")
       expect outcome.exit_code == 2 and outcome.stderr.contains("--allowance")
-      expect outcome.stderr.contains("at least 100ms and a whole PERCENT from 1 to 1000")
+      expect outcome.stderr.contains("from 1 to 1000, and needs a TIME of at least 100ms")
     }
   })
 }

@@ -27,9 +27,10 @@ def a_leader_that_isnt_listed_is_left_alone():
 def a_threads_id_is_refused():
     thread = threading.Thread(target=time.sleep, args=[60], daemon=True)
     thread.start()
-    convoy = Convoy(f"strip --pid {thread.native_id}", stderr=subprocess.PIPE)
-    assert convoy.process.wait(10) == 2
-    assert b"is a thread" in convoy.process.stderr.read()
+    for option in [f"--pid {thread.native_id}", f"--allowance {thread.native_id}=1s"]:
+        convoy = Convoy(f"strip {option}", stderr=subprocess.PIPE)
+        assert convoy.process.wait(10) == 2
+        assert b"is a thread" in convoy.process.stderr.read()
 
 
 def has_open(pid, file):
