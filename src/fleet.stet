@@ -13,6 +13,8 @@ import ./tallies { Tally }
 pub type Fleet {
   pub readonly policy: Policy,
   pub readonly readers: List<Reader> = [],
+  // Those that have an allowance, and that no reader has had on first joining a group.
+  pub readonly unmatched_names: List<Text>,
   groups_founded: Int = 0,
   exited: Tally = Tally {},
   last_step: MonotonicTime,
@@ -47,7 +49,9 @@ spec fn is_untouched_in(readers: [Reader], earlier: Reader) -> Bool {
   any reader in readers { identical(reader, earlier) }
 }
 
-pub fn Fleet.new(policy: Policy) -> Fleet { Fleet { policy, last_step: Clock.monotonic() } }
+pub fn Fleet.new(policy: Policy) -> Fleet {
+  Fleet { policy, unmatched_names: grants.names_in(policy.grants), last_step: Clock.monotonic() }
+}
 
 fn Fleet.drop_exited(edit self, sightings: Map<ProcessId, Sighting>, edit log: List<Event>) {
   claim every earlier in old @readers {
@@ -83,6 +87,7 @@ fn Fleet.grant_allowances(edit self) {
   for edit reader in @readers {
     if reader.group is none or reader.allowance.terms is not none { continue }
     reader.allowance.grant(grants.terms_for(@policy.grants, reader.process, reader.name))
+    @unmatched_names.retain(name => name != reader.name)
   }
 }
 

@@ -623,6 +623,8 @@ test "an allowance is kept under a new name, and earns nothing while the file is
     world.run(interval)
     expect world.fleet.readers[cloud].in_hand() <= 1s
   }
+
+  expect world.fleet.unmatched_names == ["water"]
 }
 
 test "the name that counts is the one at the first joining, and not the one it was found under" {
@@ -632,6 +634,10 @@ test "the name that counts is the one at the first joining, and not the one it w
   world.programs[cloud].name = "cloud"
   world.run(200ms)
   expect world.allowance_of(cloud).terms == Terms { time: 1s }
+
+  world.programs[cloud] = Program { name: "next", speed: 0, start_time: 1 }
+  world.step()
+  expect world.fleet.unmatched_names == ["python3"]
 }
 
 test "two processes of one name each have all of its allowance" {

@@ -22,6 +22,16 @@ pub fn terms_for(grants: [Grant], process: ProcessId, name: Str) -> Terms {
     else default_terms
 }
 
+// Each name that has an allowance, once.
+pub fn names_in(grants: [Grant]) -> List<Text> {
+  var names = Set<Text>()
+  for grant in grants {
+    if grant.who is :named(name) { names.add(name) }
+  }
+
+  names.keys()
+}
+
 // One use of --allowance, whose process id hasn't been looked up yet.
 pub data Request { who: Who<Pid>, terms: Terms }
 

@@ -54,6 +54,10 @@ pub fn totals_line(heading: Str, tally: Tally) -> Text {
   "{heading}: {tally.readers.with_noun("reader", "readers")}, {tally_text(tally)}"
 }
 
+pub fn unmatched_line(name: Str) -> Text {
+  "no reader was named {printf.replace_control_chars(name)}"
+}
+
 table state_text(is_paused: Bool, condition: Condition, standing: Standing) -> Str {
   true  | _           | _                   => ", paused"
   false | :stopped    | _                   => ", stopped"

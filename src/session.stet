@@ -47,6 +47,7 @@ fn Session.print_status(self) {
 fn Session.print_summary(edit self) {
   for reader in @fleet.readers { @log.push(events.summing_up(reader)) }
   @print_log()
+  @print(@fleet.unmatched_names.map(name => report.unmatched_line(name)))
   @print([report.totals_line("total", @fleet.tally())])
 }
 

@@ -4,6 +4,7 @@ import sim
 import system { FakeDisk, FakeStdout }
 import unix { FakeProcess, FileControl, FileInfo, Process, ProcessControl, SignalKind }
 import ./brakes { Guard }
+import ./grants { Grant, Terms }
 import ./machine { FakeGuard }
 
 with Fs, Disk, FileInfo, FileControl = FakeDisk.new(),
@@ -243,4 +244,23 @@ test "with --pause-jobs, any job is paused but a foreground one, and none is rep
   expect run_for(2s, Plan { ..plan_for_strip(), policy, status_every: 100ms })
   expect signals_to(11).has(:stop) == not is_foreground
   expect not Stdout.out.contains("won't be paused")
+}
+
+test "each name that no reader joined a group under gets a line, just before the total" {
+  start_readers()
+  machine.run(12)
+  machine.open(12, 3, "/strip")  // It never moves, so it never joins.
+  var plan = plan_for_strip()
+  terms = Terms { time: 1s }
+  plan.policy.grants.push(Grant { who: :process(ProcessId { pid: 11, start_time: 5 }), terms })
+  for name in ["clod", "p10", "p11", "p12", "clod"] {
+    plan.policy.grants.push(Grant { who: :named(name), terms })
+  }
+
+  expect run_for(2s, plan)
+  printed = Stdout.out.utf8_lossy()
+  [first, second, total] = printed.lines().last_items(3) else panic("there are many lines")
+  expect first.ends_with("s  no reader was named clod")
+  expect second.ends_with("s  no reader was named p12")
+  expect total.contains("total: 3 readers") and printed.count("no reader") == 2
 }
