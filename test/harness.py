@@ -13,6 +13,7 @@ import time
 
 DETECTOR = os.path.join(os.path.dirname(os.path.abspath(__file__)), "detector.py")
 STRIP_SIZE = 1 << 32
+NAME_SIZE = 15  # Linux cuts a process's name to this.
 _cleanup = contextlib.ExitStack()
 
 
@@ -59,10 +60,10 @@ class Detector:
         command = [sys.executable, DETECTOR, name, path, str(tile_kib), str(sleep_ms), str(cache_mib)]
         self.process = start(command, stdin=subprocess.PIPE, bufsize=0, preexec_fn=setup)
         self.pid = self.process.pid
-        self.label = f"{name}[{self.pid}]"
+        self.label = f"{name[:NAME_SIZE]}[{self.pid}]"
         self.stops, self.held = 0, 0.0
         threading.Thread(target=self._note_pauses, daemon=True).start()
-        wait_until(lambda: name_of(self.pid) == name, f"{name} to start")
+        wait_until(lambda: name_of(self.pid) == name[:NAME_SIZE], f"{name} to start")
 
     def _note_pauses(self):
         stopped_at = None
