@@ -29,21 +29,66 @@ pub type Allowance {
   counted_until: MonotonicTime = MonotonicTime.distant_past(),  // as spent or as scanned
 }
   // A pause that's under way can run to its end, and its slack, within both limits.
-  claim if @pause is some(pause) { fits(pause, @balance, @max_pause) }
+  claim if @pause is some(pause) { fits(pause, @balance, @max_pause) and not @is_used_up }
+
+  // It never has more than its TIME, and has nothing until it's granted.
+  claim if @terms is some(terms) {
+    @balance <= terms.time
+  } else {
+    @balance == 0s and @scanned == 0s
+  }
+
+  // No moment is counted twice, so the total can't overflow.
+  claim 0s <= @scanned <= @counted_until - MonotonicTime.distant_past()
+
+  // Once it has run out, it allows no pause until it has a whole one in hand, or all of its TIME.
+  claim every method {
+    if old @terms is some(terms) and old @is_used_up and not @is_used_up {
+      @balance >= @max_pause or @balance == terms.time
+    }
+  }
 
 spec fn fits(pause: Pause, balance: Duration, max_pause: Duration) -> Bool {
   longest = (pause.until - pause.since).micros() + slack.micros()
   pause.since < pause.until and longest <= max_pause.micros() and longest <= balance.micros()
 }
 
-// Whether this is `earlier` at a later time. Its limits are the same, nothing that was spent has
-// been given back, and a pause that was under way still is, or has been counted.
+// Whether this is `earlier` at a later time. Once granted, its limits are the same. It has gained
+// no more than its share of the scanning since, and has lost nothing but by its own pauses. A pause
+// that was under way still is, or has been counted.
 pub spec fn Allowance.continues(self, earlier: Allowance) -> Bool {
-  @terms == earlier.terms
+  (earlier.terms is none or @terms == earlier.terms)
     and @max_pause == earlier.max_pause
     and @spent >= earlier.spent
+    and @scanned >= earlier.scanned
+    and @forgone() >= earlier.forgone()
     and @pauses >= earlier.pauses
+    and (@pauses > earlier.pauses or @balance >= earlier.balance)
     and (earlier.pause is none or @pause == earlier.pause or @pauses > earlier.pauses)
+}
+
+// What its terms have come to so far, less what it has and what it has spent. That's lost by
+// scanning with a full balance. It's in hundredths of a microsecond, so that nothing is rounded.
+spec fn Allowance.forgone(self) -> Int {
+  due = if @terms is some(terms) {
+    100 * terms.time.micros() + terms.percent * @scanned.micros()
+  } else {
+    0
+  }
+
+  due - 100 * (@balance.micros() + @spent.micros())
+}
+
+// The pauses that end in any stretch come to at most TIME, plus PERCENT of the scanning time in
+// it, plus whatever a late pause has left owing.
+pub proof fn every_stretch_is_limited(start: Allowance, end: Allowance) {
+  require end.continues(start)
+  claim if end.terms is some(terms) {
+    held = end.spent.micros() - start.spent.micros()
+    scanned = end.scanned.micros() - start.scanned.micros()
+    owing = max(-end.balance.micros(), 0)
+    100 * (held - owing) <= 100 * terms.time.micros() + terms.percent * scanned
+  }
 }
 
 // It allows no pause until it has been granted.
@@ -56,6 +101,7 @@ pub fn Allowance.new(max_pause: Duration) -> Allowance {
 
 pub fn Allowance.grant(edit self, terms: Terms) {
   require @terms is none
+  claim @terms == terms and @balance == terms.time
 
   @terms = terms
   @balance = terms.time
@@ -78,7 +124,7 @@ pub fn Allowance.next_pause(
 }
 
 pub spec fn Allowance.allows(self, pause: Pause) -> Bool {
-  @pause is none and fits(pause, @balance, @max_pause)
+  @pause is none and not @is_used_up and fits(pause, @balance, @max_pause)
 }
 
 pub fn Allowance.begin(edit self, pause: Pause) {
@@ -92,6 +138,7 @@ pub fn Allowance.end(edit self, ended: MonotonicTime) -> Duration {
   require @pause is some(pause) and pause.since <= ended
   claim @pause is none and @spent == old @spent + result
   claim old @pause is some(pause) and result == ended - pause.since
+  claim @balance == old @balance - result and @is_used_up == (@balance <= 25ms)
 
   // If the pause ended on time, the reader is still within its allowance.
   claim if old @pause is some(pause) and ended <= pause.until + slack {
@@ -112,6 +159,10 @@ pub fn Allowance.end(edit self, ended: MonotonicTime) -> Duration {
 
 // Credits the reader for scanning between two looks, apart from any time that it was paused.
 pub fn Allowance.earn(edit self, since: MonotonicTime, until: MonotonicTime) {
+  claim if @terms is some(terms) {
+    @balance == min(old @balance + (@scanned - old @scanned) * terms.percent / 100, terms.time)
+  }
+
   terms = @terms else return
   time = until - max(since, @counted_until)
   if @pause is not none or time <= 0s { return }

@@ -84,10 +84,43 @@ fn Fleet.add_new(edit self, sightings: Map<ProcessId, Sighting>, now: MonotonicT
 
 // Gives an allowance to each reader that has just joined its first group.
 fn Fleet.grant_allowances(edit self) {
+  claim @readers.size == (old @readers).size
+  claim every at, reader in @readers {
+    earlier = (old @readers)[at]
+    reader.is_seen_as(earlier) and reader.group == earlier.group and reader.continues(earlier)
+  }
+
   for edit reader in @readers {
     if reader.group is none or reader.allowance.terms is not none { continue }
     reader.allowance.grant(grants.terms_for(@policy.grants, reader.process, reader.name))
     @unmatched_names.retain(name => name != reader.name)
+  }
+}
+
+// A pause that the guard has ended is settled before the look is taken in, since the reader has
+// been running after it.
+fn settle_overdue(
+  edit readers: [Reader],
+  sightings: Map<ProcessId, Sighting>,
+  now: MonotonicTime,
+  edit log: List<Event>,
+) {
+  claim every at, reader in readers { reader.continues((old readers)[at]) }
+  claim every policy: Policy {
+    every at, reader in readers {
+      if has_broken_off((old readers)[at], sightings, now, policy) {
+        has_broken_off(reader, sightings, now, policy)
+      }
+    }
+  }
+
+  for at in 0..readers.size {
+    pause = readers[at].allowance.pause else continue
+    sighting = sightings.get(readers[at].process) else panic("the others were dropped")
+    if now > pause.limit() and sighting.condition is not :stopped {
+      needed = pacing.percent_needed(readers[at], readers)
+      pacing.release(edit readers[at], :time_up, needed, edit log, ran_by: pause.limit())
+    }
   }
 }
 
@@ -135,16 +168,7 @@ fn observe_all(
     }
   }
 
-  // A pause that the guard has ended is settled first, since the reader has been running after it.
-  for at in 0..readers.size {
-    pause = readers[at].allowance.pause else continue
-    sighting = sightings.get(readers[at].process) else panic("the others were dropped")
-    if now > pause.limit() and sighting.condition is not :stopped {
-      needed = pacing.percent_needed(readers[at], readers)
-      pacing.release(edit readers[at], :time_up, needed, edit log, ran_by: pause.limit())
-    }
-  }
-
+  settle_overdue(edit readers, sightings, now, edit log)
   for edit reader in readers { observe(edit reader, sightings, now, policy, edit log) }
 }
 

@@ -5,8 +5,9 @@ import ./readers { Pid, ProcessId }
 
 // A process starts with `time` in hand, and earns `percent` of its scanning time. That's 0 for a
 // total that's never refilled.
-pub data Terms { time: Duration, percent: Rate = 0 }
+pub data Terms { time: Reserve, percent: Rate = 0 }
 
+pub type Reserve = Duration where it >= 0s
 pub type Rate = Int where 0 <= it <= 1000
 
 pub const default_terms = Terms { time: 60s, percent: 100 }
@@ -81,14 +82,12 @@ fn parse_who(text: Str) -> Who<Pid>? {
 fn parse_terms(text: Str) -> Terms? {
   if text.strip_suffix("%") is some(sum) {
     (start, some(digits)) = sum.cut_last('+') else return none
-    terms = Terms {
-      time: try parse_duration(start),
-      percent: try Rate.of(try digits.parse_digits(10)),
-    }
+    terms = Terms { time: try parse_time(start), percent: try Rate.of(try digits.parse_digits(10)) }
 
     return if terms.time >= 100ms and terms.percent >= 1 { terms } else { none }
   }
 
-  total = try parse_duration(text)
-  if total >= 0s { Terms { time: total } } else { none }
+  Terms { time: try parse_time(text) }
 }
+
+fn parse_time(text: Str) -> Reserve? { Reserve.of(try parse_duration(text)) }
