@@ -159,6 +159,7 @@ pub fn Allowance.end(edit self, ended: MonotonicTime) -> Duration {
 
 // Credits the reader for scanning between two looks, apart from any time that it was paused.
 pub fn Allowance.earn(edit self, since: MonotonicTime, until: MonotonicTime) {
+  claim if @pause is not none { self == old self }
   claim if @terms is some(terms) {
     @balance == min(old @balance + (@scanned - old @scanned) * terms.percent / 100, terms.time)
   }

@@ -90,6 +90,15 @@ fn Fleet.grant_allowances(edit self) {
     reader.is_seen_as(earlier) and reader.group == earlier.group and reader.continues(earlier)
   }
 
+  claim every at, reader in @readers {
+    had = (old @readers)[at].allowance
+    if reader.group is none or had.terms is not none {
+      reader.allowance == had
+    } else {
+      reader.allowance.terms == grants.terms_for(@policy.grants, reader.process, reader.name)
+    }
+  }
+
   for edit reader in @readers {
     if reader.group is none or reader.allowance.terms is not none { continue }
     reader.allowance.grant(grants.terms_for(@policy.grants, reader.process, reader.name))
@@ -105,7 +114,11 @@ fn settle_overdue(
   now: MonotonicTime,
   edit log: List<Event>,
 ) {
-  claim every at, reader in readers { reader.continues((old readers)[at]) }
+  claim every at, reader in readers {
+    earlier = (old readers)[at]
+    reader.is_seen_as(earlier) and reader.group == earlier.group and reader.continues(earlier)
+  }
+
   claim every policy: Policy {
     every at, reader in readers {
       if has_broken_off((old readers)[at], sightings, now, policy) {
@@ -164,6 +177,8 @@ fn observe_all(
   claim if succeeds {
     every at, reader in readers {
       reader.agrees_with(sightings)
+        and sightings.get(reader.process) is some(seen)
+        and reader.has_earned_fairly((old readers)[at], seen, now)
         and if has_broken_off((old readers)[at], sightings, now, policy) { reader.is_newcomer() }
     }
   }
@@ -244,6 +259,22 @@ pub fn Fleet.step(
   // A process keeps its allowance for as long as it's seen, whatever it does.
   claim every earlier in old @readers {
     if sightings.has(earlier.process) { keeps_account_of(@readers, earlier) }
+  }
+
+  // It only earns for time when the looks found it scanning.
+  claim if succeeds {
+    every earlier in old @readers {
+      every reader in @readers {
+        if reader.process == earlier.process and sightings.get(reader.process) is some(seen) {
+          reader.has_earned_fairly(earlier, seen, now)
+        }
+      }
+    }
+  }
+
+  // Every member of a group has its allowance.
+  claim if succeeds {
+    every reader in @readers { reader.group is none or reader.allowance.terms is not none }
   }
 
   @drop_exited(sightings, edit log)

@@ -16,7 +16,30 @@ pub type Who<Id> = anyone | named(Text) | process(Id)
 
 pub data Grant { who: Who<ProcessId> = :anyone, terms: Terms }
 
+// An id beats a name, which beats an allowance for anyone. One that's for someone else ranks 0.
+spec fn Grant.rank(self, process: ProcessId, name: Str) -> Int {
+  match @who {
+    :process(given) if given == process => 3
+    :named(given) if given == name => 2
+    :anyone => 1
+    else => 0
+  }
+}
+
 pub fn terms_for(grants: [Grant], process: ProcessId, name: Str) -> Terms {
+  // It's the last of those that rank highest, or the default if none applies.
+  claim every at, grant in grants {
+    rank = grant.rank(process, name)
+    wins = rank > 0 and every other_at, other in grants {
+      other.rank(process, name) < rank or (other.rank(process, name) == rank and other_at <= at)
+    }
+
+    if wins { result == grant.terms }
+  }
+
+  claim result == Terms { time: 60s, percent: 100 }
+    or any grant in grants { grant.rank(process, name) > 0 }
+
   grants.last_where(grant => grant.who == :process(process))?.terms
     else grants.last_where(grant => grant.who is :named(given) and given == name)?.terms
     else grants.last_where(grant => grant.who is :anyone)?.terms

@@ -28,6 +28,10 @@ claim never uses brakes.pause except [pacing.pace]
 claim never uses pacing.pace except [Fleet.step]
 claim never uses Fleet.step except [session.run]
 
+// An allowance is only granted by a step, and only earns by a look at its own reader.
+claim never uses allowances.Allowance.grant except [Fleet.step]
+claim never uses allowances.Allowance.earn except [readers.Reader.observe]
+
 // There's one session, and it does what the command line says.
 claim before session.run(plan) {
   not session.run called

@@ -86,6 +86,10 @@ pub spec fn Reader.continues(self, earlier: Reader) -> Bool {
 // Whether this is the same process as `earlier`, as of the same look.
 pub spec fn Reader.is_seen_as(self, earlier: Reader) -> Bool {
   @process == earlier.process
+    and @name == earlier.name
+    and @is_stopped_by_another == earlier.is_stopped_by_another
+    and @last_look == earlier.last_look
+    and @allowance.scanned == earlier.allowance.scanned
     and @condition == earlier.condition
     and @standing == earlier.standing
     and identical(@tracker, earlier.tracker)
@@ -94,9 +98,10 @@ pub spec fn Reader.is_seen_as(self, earlier: Reader) -> Bool {
 // Whether it's in no group, and has to have its speed measured before it can join one.
 pub spec fn Reader.is_newcomer(self) -> Bool { @group is none and @speed() is none }
 
-// Whether its condition, standing, file and offset are those that a look found.
+// Whether its name, condition, standing, file and offset are those that a look found.
 pub spec fn Reader.agrees_with(self, sightings: Map<ProcessId, Sighting>) -> Bool {
   sightings.get(@process) is some(seen)
+    and @name == seen.name
     and @condition == seen.condition
     and @standing == seen.standing
     and if @tracker.scan is some(scan) { seen.cursors.has(scan.cursor) }
@@ -105,6 +110,22 @@ pub spec fn Reader.agrees_with(self, sightings: Map<ProcessId, Sighting>) -> Boo
 // Whether a look at `now` finds no backward seek, stall or change of file.
 pub spec fn Reader.goes_on(self, sighting: Sighting, now: MonotonicTime, policy: Policy) -> Bool {
   @tracker.goes_on(sighting.cursors, @running_time(now), policy)
+}
+
+// Whether any scanning time that the look at `now` has added is due to it. It was in a group, and
+// not stopped by someone else. It isn't stopped now, and got no more than has passed.
+pub spec fn Reader.has_earned_fairly(
+  self,
+  earlier: Reader,
+  sighting: Sighting,
+  now: MonotonicTime,
+) -> Bool {
+  added = @allowance.scanned - earlier.allowance.scanned
+  added == 0s
+    or (earlier.group is not none
+      and not earlier.is_stopped_by_another
+      and sighting.condition is not :stopped
+      and added <= now - earlier.last_look)
 }
 
 // How long it has been free to run since the last look.
@@ -121,6 +142,8 @@ pub fn Reader.observe(edit self, sighting: Sighting, now: MonotonicTime, policy:
 
   // Nothing but scanning wins back any of its allowance.
   claim @allowance == old @allowance or (@group is not none and sighting.condition is not :stopped)
+  claim @has_earned_fairly(old self, sighting, now) and @last_look == now
+  claim @is_stopped_by_another == (sighting.condition is :stopped and not @is_paused())
 
   ran = @running_time(now)
   @name = sighting.name
