@@ -38,7 +38,7 @@ pub type Allowance {
     @balance == 0s and @scanned == 0s
   }
 
-  // No moment is counted twice, so the total can't overflow.
+  // The scanning time is bounded by the clock, so it can't overflow.
   claim 0s <= @scanned <= @counted_until - MonotonicTime.distant_past()
 
   // Once it has run out, it allows no pause until it has a whole one in hand, or all of its TIME.

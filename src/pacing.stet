@@ -109,6 +109,8 @@ pub fn release(
   edit log: List<Event>,
   ran_by: MonotonicTime? = none,
 ) {
+  claim reader.is_seen_as(old reader) and reader.continues(old reader)
+
   held = brakes.resume(edit reader, ran_by)
   log.push(events.about(reader, :resumed(held, why)))
   if reader.allowance.is_used_up and reader.allowance.shortfalls == 1 {
