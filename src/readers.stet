@@ -50,7 +50,7 @@ pub type Reader {
   pub readonly last_move: MonotonicTime,  // the latest look that found it at a new offset
   last_look: MonotonicTime,
   held_at_last_look: Duration = 0s,
-  is_stopped_by_another: Bool = false,
+  pub readonly is_stopped_by_another: Bool = false,
 }
   // A group's members are all scanning the group's own file.
   claim if @group is some(group) {

@@ -74,7 +74,11 @@ fn as_member(reader: Reader) -> Member? {
   offset = reader.offset() else panic("a member is scanning")
   speed = reader.speed() else panic("a member's speed is known")
   per_second = size(speed.to_int_clamped(0, Int.max_value()))
-  state = state_text(reader.is_paused(), reader.condition, reader.standing)
+
+  // The look found it stopped by a pause, which may have ended since.
+  was_paused = reader.condition is :stopped and not reader.is_stopped_by_another
+  condition: Condition = if was_paused { :running } else { reader.condition }
+  state = state_text(reader.is_paused(), condition, reader.standing)
   details = "{per_second}/s, {seconds(reader.in_hand())} in hand{state}"
   text = "{label(reader.name, reader.process.pid)} at {size(offset)} ({details})"
   Member { group, offset, text }

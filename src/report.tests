@@ -78,6 +78,19 @@ test "what's in hand goes down during a pause, but never below zero" {
     == ["group 1 on strip.raw: r[5] at 20 B (10 B/s, {in_hand} in hand, paused)"]
 }
 
+test "a reader that has just been resumed isn't listed as stopped, unless the next look says so" {
+  var leader = reader(5, 10, first)
+  last_look = Clock.monotonic() + 2s
+  leader.allowance.begin(leader.allowance.next_pause(last_look) else panic("it has time"))
+  sighting = Sighting { name: "r", condition: :stopped, cursors: leader.tracker.last_seen }
+  _ = leader.observe(sighting, last_look + 100ms, Policy {})
+  _ = leader.allowance.end(last_look + 100ms)
+  expect group_lines([leader], names())[0].ends_with("59.900s in hand)")
+
+  _ = leader.observe(sighting, last_look + 200ms, Policy {})
+  expect group_lines([leader], names())[0].ends_with("59.900s in hand, stopped)")
+}
+
 test "a reader's time held is a rounded share of its scanning time, if it had any" {
   tally = Tally { pauses: 10, held: 2399ms }
   expect line(:summed_up(tally, 5.9s, true))
