@@ -1,7 +1,8 @@
 # Notes
 
 ## Open questions about the spec
-- **Should a reader earn for time when convoy wasn't looking,** as when it's frozen or its output is blocked? It does, if the looks before and after both find it running in a group. So a stop by someone else that begins and ends between two looks is taken for scanning, and can earn up to a full TIME. Leaving long gaps out would prevent that, but a reader that did scan through one would get nothing for it.
+- **Should a pause last `--min-pause` even if the rear would pass the reader?** It doesn't, since rule 1 comes first. The pause is put off until the lead is long enough, and one that's under way ends early if the rear turns out to be too close.
+- **Has a reader run out when it has too little in hand for `--min-pause`?** With a plain TIME it has, and gets the usual line, since it will never be paused again. One that earns just waits until it has enough. Calling that running out too would give a line after every pause to a reader that's keeping up, as with `500ms+100%` and `--min-pause 420ms`.
 
 ## Rules that must always hold
 1. The rearmost reader in a group is never paused.
@@ -14,9 +15,12 @@
 8. Without `--pause-jobs`, no job is ever paused.
 9. Only one convoy at a time paces a file.
 10. Nothing but scanning earns allowance, and no process spends or changes another's.
+11. Convoy plans no pause that's shorter than `--min-pause`.
+12. Without `--min-pause`, or with `0s`, no pause is put off or drawn out for being short.
 
 ## Other rules that a user would notice
-The owner has settled these six:
+The owner has settled these seven:
+- A stop by someone else that no look sees counts as scanning time.
 - Where /proc hides processes, nobody is paused without `--pause-jobs`, not even a reader that was started with `setsid`.
 - Any process that's reading a file that the operator names may be paused, unless another rule spares it. Readers of other files are never touched.
 - A reader that keeps the old file open has changed files when a look finds that its offset there has stood still, and its offset in another watched file has moved. Just opening the other file isn't a change, and nor is moving in both between two looks. So a program that takes slower turns between two watched files leaves its group at each turn. To pace that one, watch only one of them. One that goes on to an unwatched file only leaves when it stalls.
@@ -28,12 +32,19 @@ Allowances:
 - An allowance is `TIME` or `TIME+PERCENT%`, and the default is `60s+100%`. PERCENT is a whole number from 1 to 1000, and needs a TIME of at least 100ms. TIME is rounded down to the microsecond.
 - A process starts with TIME in hand, and its pauses spend that, whatever groups and files it moves between. It earns PERCENT of its scanning time, but never has more than TIME. A plain TIME is never refilled. What a late pause overspends is paid off first.
 - Scanning time is time in a group, even alone, while neither paused nor stopped by someone else. The time between two looks doesn't count if either finds the reader stopped by someone else, or if the second finds that its scan has broken off or that it has exited. Nor does the moment between a look and a pause that it begins.
-- A reader has run out when a pause leaves it 25 ms or less. It isn't paused again until it has `--max-pause` in hand, or TIME if that's less.
+- A reader has run out when a pause leaves it 25 ms or less, or leaves a plain TIME with less than `--min-pause` plus 25 ms. It isn't paused again until it has `--max-pause` in hand, or TIME if that's less.
 - In `--allowance WHO=...`, WHO is all before the last `=`, and can't be empty. All digits are a process id, which is checked and understood as for `--pid`, even if a later allowance replaces that one. It has no say in who's paced. Anything else is a name, which is cut to 15 bytes, even inside a character. So names that only differ after that are the same WHO.
 - An id beats a name, which beats an allowance with no WHO. Of two for the same WHO, or with none, the later wins. Each process gets its own, chosen when it first joins a group and kept whatever it's later called.
 - When an earning reader runs out, the report says how much faster it is than its group's rear, or than the slowest of several that tie for the rear. There's no figure if it has left its group or exited. The line isn't repeated until it has had all of TIME in hand again.
 - The listing gives what each member had in hand at the latest look, less the pause under way so far, and never below zero. A reader's `in all` line gives its time held as a share of its scanning time, if it had any. The totals give no share.
 - Just before the final total, each name that no reader had on first joining a group gets one line, as it was cut, in the order first given. A reader that had the name counts even if its id chose its allowance. An id that never joined gets no line.
+
+The shortest pause:
+- `--min-pause` is one TIME for every reader, and its default is `0s`. It can't be negative, and has to be at least 25 ms under `--max-pause`.
+- A pause only begins if the reader has `--min-pause` plus 25 ms in hand, and `--min-pause` is at most two thirds of the time that the rest of its group would take to reach it. Until then it runs on, even past `--lead` or out of reach, and the report says nothing of that. A job isn't reported as spared until then either.
+- Once a look finds half of the lead gone, the pause ends when it has lasted `--min-pause`, without waiting for `--interval`, and even if the lead has grown again. The report gives that as "the rear caught up".
+- It ends sooner, with the same words, if a look finds that the reader is the rearmost, or that what's left of `--min-pause` is over two thirds of the time that the rest would now take to reach it.
+- `--min-pause` doesn't draw out a pause that ends for another reason: the reader has left its group, exited or may have become a job, or convoy is stopping.
 
 The rest:
 - A reader is a process. If it has several descriptors on watched files, the first to move is followed until it's closed, goes backward or stalls, or the reader changes files. If another descriptor on the same file moves more than `--lead` behind it, that's a backward seek, and that one is followed instead.
