@@ -63,7 +63,13 @@ data Program {
   has_broken_scan: Bool = false,  // since the last look
 }
 
-type World { programs: List<Program>, fleet: Fleet, log: List<Event> = [], widest_gap: Int = 0 }
+type World {
+  programs: List<Program>,
+  fleet: Fleet,
+  interval: Duration = interval,
+  log: List<Event> = [],
+  widest_gap: Int = 0,
+}
 
 const names: List<Text> = ["cloud", "crop", "water", "cloud"]
 
@@ -213,7 +219,7 @@ fn World.wait(edit self, time: Duration) {
   for edit program in @programs { program.live(Clock.monotonic() - start, @fleet.policy) }
 }
 
-fn World.wait_for_look(edit self) { @wait(@fleet.next_step(interval) - Clock.monotonic()) }
+fn World.wait_for_look(edit self) { @wait(@fleet.next_step(@interval) - Clock.monotonic()) }
 
 fn World.run(edit self, time: Duration) {
   end = Clock.monotonic() + time
@@ -644,4 +650,30 @@ test "two processes of one name each have all of its allowance" {
   var world = detectors([give(1s, to: :named("cloud"))], [20, 12, 12, 20])
   world.run(20s)
   for at in [cloud, other_cloud] { expect 900ms < world.programs[at].held <= 1s }
+}
+
+data Hold { length: Duration, why: events.Release }
+
+// The pauses of one program that have ended.
+fn World.holds(self, at: Int) -> List<Hold> {
+  @log.filter_map(event => {
+    :resumed(length, why) = event.change else return none
+    if event.pid == 10 + at { Hold { length, why } } else { none }
+  })
+}
+
+// Runs the detectors for 20 s, with a look every 25 ms as by default.
+fn scan_with(policy: Policy, speeds: [Int] = [20, 12]) -> World {
+  var world = world_of(speeds.map(mib_per_second), policy)
+  world.interval = 25ms
+  world.run(20s)
+  world
+}
+
+const close = Policy { lead: 8 << 20, reach: 32 << 20 }
+const roomy = Policy { lead: 24 << 20, reach: 96 << 20, max_pause: 2s }
+
+test "a pause lasts until half of the lead is gone" {
+  expect scan_with(close).holds(cloud) == List.filled(22, Hold { length: 350ms, why: :caught_up })
+  expect scan_with(roomy).holds(cloud) == List.filled(7, Hold { length: 1025ms, why: :caught_up })
 }
