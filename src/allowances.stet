@@ -16,6 +16,7 @@ pub fn Pause.limit(self) -> MonotonicTime { @until + slack }
 
 pub type Allowance {
   pub readonly terms: Terms? = none,  // until its reader first joins a group
+  pub readonly min_pause: Duration,
   pub readonly max_pause: Duration,
   // before any pause that's under way, and below 0 after a late one
   pub readonly balance: Duration = 0s,
@@ -92,11 +93,11 @@ pub proof fn every_stretch_is_limited(start: Allowance, end: Allowance) {
 }
 
 // It allows no pause until it has been granted.
-pub fn Allowance.new(max_pause: Duration) -> Allowance {
+pub fn Allowance.new(max_pause: Duration, min_pause: Duration = 0s) -> Allowance {
   claim result.terms is none and result.max_pause == max_pause
   claim result.spent == 0s and result.pause is none
 
-  Allowance { max_pause }
+  Allowance { min_pause, max_pause }
 }
 
 pub fn Allowance.grant(edit self, terms: Terms) {
@@ -108,7 +109,8 @@ pub fn Allowance.grant(edit self, terms: Terms) {
   @is_used_up = terms.time <= slack
 }
 
-// The longest pause that may begin now and be over at `end_by`, if there's room for one.
+// The longest pause that may begin now and be over at `end_by`, if there's room for one that lasts
+// `min_pause`.
 pub fn Allowance.next_pause(
   self,
   now: MonotonicTime,
@@ -120,6 +122,7 @@ pub fn Allowance.next_pause(
 
   if @pause is not none or @is_used_up { return none }
   until = min(end_by, now + (min(@max_pause, @balance) - slack))
+  if until - now < @min_pause { return none }
   if @rests_until <= now < until { Pause { since: now, until } } else { none }
 }
 
@@ -138,7 +141,8 @@ pub fn Allowance.end(edit self, ended: MonotonicTime) -> Duration {
   require @pause is some(pause) and pause.since <= ended
   claim @pause is none and @spent == old @spent + result
   claim old @pause is some(pause) and result == ended - pause.since
-  claim @balance == old @balance - result and @is_used_up == (@balance <= 25ms)
+  claim @balance == old @balance - result
+    and @is_used_up == (@balance <= 25ms or (@terms?.percent == 0 and @balance - 25ms < @min_pause))
 
   // If the pause ended on time, the reader is still within its allowance.
   claim if old @pause is some(pause) and ended <= pause.until + slack {
@@ -149,7 +153,9 @@ pub fn Allowance.end(edit self, ended: MonotonicTime) -> Duration {
   held = ended - pause.since
   @spent += held
   @balance -= held
-  @is_used_up = @balance <= slack
+
+  // What's too little for `min_pause` is of no more use, unless the reader can earn the rest.
+  @is_used_up = @balance <= slack or (@terms?.percent == 0 and @balance - slack < @min_pause)
   if @is_used_up { @shortfalls += 1 }
   @pauses += 1
   @rests_until = ended + rest

@@ -1,5 +1,5 @@
-fn granted(terms: Terms, max_pause: Duration) -> Allowance {
-  var allowance = Allowance.new(max_pause)
+fn granted(terms: Terms, max_pause: Duration, min_pause: Duration = 0s) -> Allowance {
+  var allowance = Allowance.new(max_pause, min_pause)
   allowance.grant(terms)
   allowance
 }
@@ -62,8 +62,8 @@ test "pauses that end within their slack never exceed the allowance" (
 // An allowance, and a clock that its reader's pauses and scanning move on.
 type Account { allowance: Allowance, now: MonotonicTime }
 
-fn account_of(time: Duration, percent: grants.Rate) -> Account {
-  allowance = granted(Terms { time, percent }, max_pause: 500ms)
+fn account_of(time: Duration, percent: grants.Rate, min_pause: Duration = 0s) -> Account {
+  allowance = granted(Terms { time, percent }, max_pause: 500ms, min_pause)
   Account { allowance, now: Clock.monotonic() }
 }
 
@@ -124,6 +124,38 @@ test "the part of a look's time that was spent paused earns nothing" {
   _ = account.hold()
   account.allowance.earn(last_look, account.now + 10ms)
   expect account.allowance.scanned == 10ms and account.allowance.balance == 535ms
+}
+
+test "no pause is planned that would have to end before the shortest is over" {
+  account = account_of(1s, 0, min_pause: 420ms)
+  end_by = account.now + 420ms
+  expect account.allowance.next_pause(account.now, end_by - 1us) is none
+  expect account.allowance.next_pause(account.now, end_by)?.until == end_by
+}
+
+test "the shortest pause has to be in hand, and its slack too" {
+  (time, length) = each((444_999us, 0s), (445ms, 420ms))
+  var account = account_of(time, each(0, 100), min_pause: 420ms)
+  account.scan(1h)
+  expect account.hold() == length
+}
+
+test "a plain time is used up when it has too little left for the shortest pause" {
+  (time, is_used_up) = each((919ms, true), (920ms, false))
+  var account = account_of(time, 0, min_pause: 420ms)
+  expect account.hold() == 475ms
+  account.scan(1h)
+  expect account.allowance.is_used_up == is_used_up
+  expect account.hold() == if is_used_up { 0s } else { 420ms }
+}
+
+test "one that earns hasn't run out then, and just waits until it has enough" {
+  var account = account_of(600ms, 100, min_pause: 420ms)
+  expect account.hold() == 475ms and not account.allowance.is_used_up
+  account.scan(319ms)
+  expect account.hold() == 0s
+  account.scan(1ms)
+  expect account.hold() == 420ms
 }
 
 type Turns = List<(u16, Lateness)> where it.size <= 40

@@ -677,3 +677,10 @@ test "a pause lasts until half of the lead is gone" {
   expect scan_with(close).holds(cloud) == List.filled(22, Hold { length: 350ms, why: :caught_up })
   expect scan_with(roomy).holds(cloud) == List.filled(7, Hold { length: 1025ms, why: :caught_up })
 }
+
+test "a pause is put off until the rear would take long enough to reach the leader" {
+  var world = detectors([])
+  world.fleet = Fleet.new(Policy { ..close, min_pause: 1s, max_pause: 2s })
+  _ = world.run_until(now => now.programs[cloud].stopped_for is not none)
+  expect 18 << 20 <= world.widest_gap < 19 << 20  // Crop takes 1.5 s over that.
+}

@@ -65,7 +65,7 @@ pub fn Reader.new(process: ProcessId, policy: Policy, now: MonotonicTime) -> Rea
     process,
     name: "",
     tracker: Tracker.new(),
-    allowance: Allowance.new(policy.max_pause),
+    allowance: Allowance.new(policy.max_pause, policy.min_pause),
     meter: Meter.new(),
     last_move: now,
     last_look: now,
