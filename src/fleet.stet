@@ -294,7 +294,9 @@ pub fn Fleet.next_step(self, interval: Duration) -> MonotonicTime {
 
   var due = @last_step + interval
   for reader in @readers {
-    if reader.allowance.pause is some(pause) { due = min(due, pause.until) }
+    pause = reader.allowance.pause else continue
+    due = min(due, pause.until)
+    if reader.is_caught_up { due = min(due, pause.since + @policy.min_pause) }
   }
 
   due

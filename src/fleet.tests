@@ -384,6 +384,12 @@ test "they hold too for an allowance that's earned" (mishaps: Mishaps, percent: 
   go_through(mishaps, Policy { ..tuning, grants: [give(400ms, percent)] })
 }
 
+type Minimum = Int where 0 <= it <= 275  // in milliseconds
+
+test "and with a minimum pause" (mishaps: Mishaps, minimum: Minimum, percent: grants.Rate) {
+  go_through(mishaps, Policy { ..tuning, grants: [give(1s, percent)], min_pause: minimum * 1ms })
+}
+
 type Target = anyone | name_of(Who) | id_of(Who)
 type Gifts = List<(Target, u8, u8?)> where it.size <= 8
 
@@ -453,7 +459,19 @@ type HeadStart = Int where 0 <= it <= 4000
 type Runners = List<(FastSpeed, HeadStart)> where 2 <= it.size <= 4
 
 test "at steady speeds, the rearmost isn't paused even between looks" (runners: Runners) {
-  var world = world_of(runners.map(runner => Int(runner.0)), Policy { ..tuning, reach: 1 << 30 })
+  _ = race(runners, min_pause: 0s)
+}
+
+test "nor is it with a minimum, which every pause then lasts" (runners: Runners, minimum: Minimum) {
+  world = race(runners, min_pause: minimum * 1ms)
+  for at in 0..runners.size {
+    expect world.holds(at).all(hold => hold.length >= minimum * 1ms)
+  }
+}
+
+fn race(runners: Runners, min_pause: Duration) -> World {
+  policy = Policy { ..tuning, reach: 1 << 30, min_pause }
+  var world = world_of(runners.map(runner => Int(runner.0)), policy)
   for at, (_, head_start) in runners { world.programs[at].offset = head_start }
   for _ in 0..100 {
     world.wait_for_look()
@@ -461,6 +479,8 @@ test "at steady speeds, the rearmost isn't paused even between looks" (runners: 
     expect rearmost.stopped_for is none
     world.step()
   }
+
+  world
 }
 
 fn mib_per_second(speed: Int) -> Int { (speed << 20) / 1000 }
@@ -673,9 +693,54 @@ fn scan_with(policy: Policy, speeds: [Int] = [20, 12]) -> World {
 const close = Policy { lead: 8 << 20, reach: 32 << 20 }
 const roomy = Policy { lead: 24 << 20, reach: 96 << 20, max_pause: 2s }
 
-test "a pause lasts until half of the lead is gone" {
-  expect scan_with(close).holds(cloud) == List.filled(22, Hold { length: 350ms, why: :caught_up })
-  expect scan_with(roomy).holds(cloud) == List.filled(7, Hold { length: 1025ms, why: :caught_up })
+fn caught_up(times: Size, length: Duration) -> List<Hold> {
+  List.filled(times, Hold { length, why: :caught_up })
+}
+
+test "a pause lasts until half of the lead is gone, if that's longer than the minimum" {
+  min_pause = each(0s, 200ms, 340ms)
+  expect scan_with(Policy { ..close, min_pause }).holds(cloud) == caught_up(22, 350ms)
+  expect scan_with(Policy { ..roomy, min_pause }).holds(cloud) == caught_up(7, 1025ms)
+}
+
+test "a minimum gives fewer, longer pauses, and keeps the readers together" {
+  world = scan_with(Policy { ..close, min_pause: 420ms })
+  expect world.holds(cloud) == caught_up(18, 420ms) and world.holds(crop) == []
+  expect world.groups() == [1, 1] and world.widest_gap < 12 << 20
+  expect scan_with(Policy { ..roomy, min_pause: 1250ms }).holds(cloud) == caught_up(6, 1250ms)
+}
+
+test "the one minimum is for every reader" {
+  world = scan_with(Policy { ..close, min_pause: 420ms }, [20, 12, 16])
+  expect world.holds(cloud) == caught_up(18, 420ms) and world.holds(water) == caught_up(11, 420ms)
+  expect world.groups() == [1, 1, 1]
+}
+
+test "a minimum that the lead has no room for still gives whole pauses" {
+  min_pause = each(475ms, 1s)
+  world = scan_with(Policy { ..close, min_pause, max_pause: min_pause + 25ms })
+  expect world.holds(cloud).all(hold => hold.length == min_pause)
+  expect world.groups() == [1, 1] and world.programs[cloud].held > 6s
+}
+
+test "with a minimum, running out is reported to a reader that's short, and to no other" {
+  shortfalls = [give(1s), give(1s, percent: 20), give(500ms, percent: 100)].map(grant => {
+    scan_with(Policy { ..close, min_pause: 420ms, grants: [grant] }).shortfalls()
+  })
+
+  expect shortfalls == [[:used_up_allowance], [:used_up_for_now(67)], []]
+}
+
+test "a rear that speeds up during a drawn-out pause doesn't pass the leader" {
+  var world = scan_with(Policy { ..close, min_pause: 420ms })
+  _ = world.run_until(now => now.programs[cloud].stopped_for is none)
+  _ = world.run_until(now => now.programs[cloud].stopped_for is not none)
+  world.programs[crop].speed = mib_per_second(each(13..48))
+  while world.programs[cloud].stopped_for is not none {
+    world.wait_for_look()
+    expect world.programs[crop].offset < world.programs[cloud].offset
+    world.step()
+  }
 }
 
 test "a pause is put off until the rear would take long enough to reach the leader" {

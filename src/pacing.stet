@@ -68,9 +68,10 @@ fn place_of(member: Reader) -> (Int, F64) {
   (offset, member.speed() else panic("a member's speed is known"))
 }
 
-type Order = carry_on | pause(Pause) | spare | resume(Release)
+type Order = carry_on | pause(Pause) | spare | draw_out | resume(Release)
 
-// A leader is held until half of its lead is gone, so that it isn't paused again at once.
+// A leader is held until half of its lead is gone, so that it isn't paused again at once, and then
+// until the pause has lasted the minimum.
 fn order_for(
   reader: Reader,
   lead: Int,
@@ -81,7 +82,13 @@ fn order_for(
   if reader.allowance.pause is some(pause) {
     if reader.group is none { return :resume(:left_group) }
     if not policy.pause_jobs and reader.standing is :job | :hidden { return :resume(:may_be_job) }
-    if lead <= policy.lead / 2 { return :resume(:caught_up) }
+    if lead <= policy.lead / 2 or reader.is_caught_up {
+      // The minimum gives way if the rear could pass the reader before then.
+      long_enough = pause.since + policy.min_pause
+      can_wait = policy.min_pause > 0s and lead > 0 and now < long_enough <= end_by
+      return if can_wait { :draw_out } else { :resume(:caught_up) }
+    }
+
     return if now >= pause.until { :resume(:time_up) } else { :carry_on }
   }
 
@@ -112,6 +119,7 @@ pub fn release(
   claim reader.is_seen_as(old reader) and reader.continues(old reader)
 
   held = brakes.resume(edit reader, ran_by)
+  reader.is_caught_up = false
   log.push(events.about(reader, :resumed(held, why)))
   if reader.allowance.is_used_up and reader.allowance.shortfalls == 1 {
     earns = reader.allowance.terms is some(terms) and terms.percent > 0
@@ -151,11 +159,20 @@ pub fn pace(edit readers: [Reader], policy: Policy, seen_at: MonotonicTime, edit
   // The rearmost reader in a group is never left paused, and nor is one that's in no group.
   claim if succeeds {
     every reader in readers {
-      if reader.is_paused() { is_ahead(reader, readers, policy.lead / 2) }
+      if reader.is_paused() { is_ahead(reader, readers, 0) }
     }
   }
 
-  // Nor is it stopped even for a moment. Only a running reader that's too far ahead is.
+  // Only a minimum keeps a reader paused once half of the lead is gone.
+  claim if succeeds {
+    every reader in readers {
+      if reader.is_paused() and not is_ahead(reader, readers, policy.lead / 2) {
+        policy.min_pause > 0s and reader.is_caught_up
+      }
+    }
+  }
+
+  // The rearmost isn't stopped even for a moment. Only a running reader that's too far ahead is.
   claim before brakes.pause(reader, _, _) {
     is_ahead(reader, old readers, policy.lead)
       and reader.condition is :running
@@ -187,6 +204,7 @@ pub fn pace(edit readers: [Reader], policy: Policy, seen_at: MonotonicTime, edit
       :carry_on => {}
       :pause(pause) => hold(edit readers[at], pause, lead, seen_at, edit log)
       :spare => spare(edit readers[at], edit log)
+      :draw_out => readers[at].is_caught_up = true
       :resume(why) => {
         needed = percent_needed(readers[at], readers)
         release(edit readers[at], why, needed, edit log)

@@ -40,10 +40,14 @@ fn group_at(offsets: [Offset]) -> List<Reader> {
 }
 
 // Paces once, and returns the signals that were sent.
-fn signals(edit readers: [Reader], look_age: Duration = 0s) -> List<(Int, SignalKind)> {
+fn signals(
+  edit readers: [Reader],
+  look_age: Duration = 0s,
+  min_pause: Duration = 0s,
+) -> List<(Int, SignalKind)> {
   var log = List<Event>()
   earlier = Process.sent_signals.size
-  pace(edit readers, tuning, Clock.monotonic() - look_age, edit log)
+  pace(edit readers, Policy { ..tuning, min_pause }, Clock.monotonic() - look_age, edit log)
   Process.sent_signals[earlier..].map(sent => (sent.pid, sent.what))
 }
 
@@ -54,6 +58,43 @@ test "a leader is paused past the lead, and goes on when half of it is gone" {
   expect signals(edit readers) == []
   readers[0].move_to(601)
   expect signals(edit readers) == [(12, :cont)]
+}
+
+// A group whose leader was paused 100 ms ago, and whose rear has since got to `rear`.
+fn paused_group(rear: Offset) -> List<Reader> {
+  sim.set_max_delay(0ms)  // Its tests check deadlines to the millisecond.
+  var readers = group_at([100, 1101])
+  expect signals(edit readers, min_pause: 200ms) == [(11, :stop)]
+  _ = tasks.sleep(100ms)
+  readers[0].move_to(rear)
+  readers
+}
+
+test "it then stays paused just until the minimum, even if its lead grows again" {
+  var readers = paused_group(rear: 601)
+  expect signals(edit readers, min_pause: 200ms) == []
+  if each(false, true) { readers.push(group_at([100])[0]) }
+  _ = tasks.sleep(99ms)
+  expect signals(edit readers, min_pause: 200ms) == []
+  _ = tasks.sleep(1ms)
+  expect signals(edit readers, min_pause: 200ms) == [(11, :cont)]
+}
+
+test "the minimum doesn't hold a reader that the rear has reached, or soon could" {
+  var readers = paused_group(rear: each(1000, 1101, 2000))
+  expect signals(edit readers, min_pause: 200ms) == [(11, :cont)]
+}
+
+test "nor one that has left its group or been left alone, or that may have become a job" {
+  var readers = paused_group(rear: 601)
+  expect signals(edit readers, min_pause: 200ms) == []
+  match each(0..3) {
+    0 => readers[0].leave()
+    1 => readers[1].leave()
+    else => readers[1].move_to(1101, standing: each(Standing.job, Standing.hidden))
+  }
+
+  expect signals(edit readers, min_pause: 200ms) == [(11, :cont)]
 }
 
 test "readers that tie for the rear all run, and so does a reader alone" {

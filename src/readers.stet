@@ -44,7 +44,8 @@ pub type Reader {
   pub allowance: Allowance,
   pub readonly meter: Meter,
   pub refuses_signals: Bool = false,
-  pub was_spared: Bool = false,  // a pause, for being a job
+  pub was_spared: Bool = false,    // a pause, for being a job
+  pub is_caught_up: Bool = false,  // so its pause only goes on to last the minimum
   pub readonly slow_for: Duration = 0s,
   pub readonly has_scanned: Bool = false,
   pub readonly last_move: MonotonicTime,  // the latest look that found it at a new offset
