@@ -59,6 +59,7 @@ data Options {
   // [WHO=]TIME[+PERCENT%]: hold each process, or each with the name or id WHO, for at most TIME
   // plus PERCENT of its scanning time (60s+100% by default)
   allowance: List<Request>,
+  min_pause: Allowed = defaults.min_pause,     // hold it for at least this long at a time
   max_pause: PauseLimit = defaults.max_pause,  // hold it for at most this long at a time
   stall: Period = defaults.stall,              // drop a reader that stands still for this long
   // a reader is slow below this share of the fastest's speed
@@ -69,6 +70,8 @@ data Options {
   status: Period = 10s,                   // list the groups and the totals this often
   until_done: Bool,                       // exit when the last reader has closed the files
 }
+  where min_pause <= max_pause - allowances.slack,
+    "--min-pause has to be at least 25ms under --max-pause"
 
 Options is cli.Cli {
   files as "FILE"
@@ -105,6 +108,7 @@ fn Options.policy(self, take granted: List<Grant>) -> Policy {
     lead: @lead.bytes,
     reach: @reach.bytes,
     grants: granted,
+    min_pause: @min_pause,
     max_pause: @max_pause,
     stall: @stall,
     slow_percent: @slow,
@@ -118,6 +122,7 @@ spec fn Options.asks_for(self, plan: Plan) -> Bool {
     and plan.policy.lead == @lead.bytes
     and plan.policy.reach == @reach.bytes
     and plan.policy.grants.map(grant => grant.request()) == @allowance
+    and plan.policy.min_pause == @min_pause
     and plan.policy.max_pause == @max_pause
     and plan.policy.stall == @stall
     and plan.policy.slow_percent == @slow

@@ -45,3 +45,30 @@ test "a malformed allowance is refused, with the forms that it can take" with sc
     }
   })
 }
+
+test "a minimum pause has to be a time from 0 to 25 ms under the maximum" with scenarios {
+  with_tool(() => {
+    for options in [
+      "--min-pause 476ms",
+      "--min-pause 1s --max-pause 1s",
+      "--max-pause 300ms --min-pause 276ms",
+      "--min-pause=-1s",
+      "--min-pause soon",
+    ] {
+      outcome = run_command("strip {options}")
+      expect outcome.exit_code == 2 and outcome.stderr.contains("--min-pause")
+    }
+
+    // These get as far as looking for the file.
+    for options in [
+      "--min-pause 475ms",
+      "--min-pause 1s --max-pause 1025ms",
+      "--max-pause 1025ms --min-pause 1s",
+      "--min-pause 0s --max-pause 26ms",
+    ] {
+      expect run_command("x {options}").stderr == "convoy: \"./x\": no such file or folder\n"
+    }
+
+    expect run_command("--help").stdout.contains("--min-pause TIME")
+  })
+}
