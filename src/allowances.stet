@@ -32,6 +32,9 @@ pub type Allowance {
   // A pause that's under way can run to its end, and its slack, within both limits.
   claim if @pause is some(pause) { fits(pause, @balance, @max_pause) and not @is_used_up }
 
+  // It isn't due to end before the minimum.
+  claim if @pause is some(pause) { pause.until - pause.since >= @min_pause }
+
   // It never has more than its TIME, and has nothing until it's granted.
   claim if @terms is some(terms) {
     @balance <= terms.time
@@ -59,6 +62,7 @@ spec fn fits(pause: Pause, balance: Duration, max_pause: Duration) -> Bool {
 // that was under way still is, or has been counted.
 pub spec fn Allowance.continues(self, earlier: Allowance) -> Bool {
   (earlier.terms is none or @terms == earlier.terms)
+    and @min_pause == earlier.min_pause
     and @max_pause == earlier.max_pause
     and @spent >= earlier.spent
     and @scanned >= earlier.scanned
@@ -94,7 +98,7 @@ pub proof fn every_stretch_is_limited(start: Allowance, end: Allowance) {
 
 // It allows no pause until it has been granted.
 pub fn Allowance.new(max_pause: Duration, min_pause: Duration = 0s) -> Allowance {
-  claim result.terms is none and result.max_pause == max_pause
+  claim result.terms is none and result.min_pause == min_pause and result.max_pause == max_pause
   claim result.spent == 0s and result.pause is none
 
   Allowance { min_pause, max_pause }
@@ -120,6 +124,13 @@ pub fn Allowance.next_pause(
     pause.since == now and pause.until <= end_by and @allows(pause)
   }
 
+  // The minimum rules out no pause that's long enough, and changes none.
+  claim every other: Pause {
+    if other.since == now and now >= @rests_until and other.until <= end_by and @allows(other) {
+      result is some(pause) and pause.until >= other.until
+    }
+  }
+
   if @pause is not none or @is_used_up { return none }
   until = min(end_by, now + (min(@max_pause, @balance) - slack))
   if until - now < @min_pause { return none }
@@ -127,7 +138,10 @@ pub fn Allowance.next_pause(
 }
 
 pub spec fn Allowance.allows(self, pause: Pause) -> Bool {
-  @pause is none and not @is_used_up and fits(pause, @balance, @max_pause)
+  @pause is none
+    and not @is_used_up
+    and fits(pause, @balance, @max_pause)
+    and pause.until - pause.since >= @min_pause
 }
 
 pub fn Allowance.begin(edit self, pause: Pause) {

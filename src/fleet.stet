@@ -26,7 +26,8 @@ pub type Fleet {
 
   // Each allowance is one that the operator set for that process.
   claim every reader in @readers {
-    reader.allowance.max_pause == @policy.max_pause
+    reader.allowance.min_pause == @policy.min_pause
+      and reader.allowance.max_pause == @policy.max_pause
       and if reader.allowance.terms is some(terms) {
         any name: Text {
           terms == grants.terms_for(@policy.grants, reader.process, name)
@@ -247,6 +248,11 @@ pub fn Fleet.step(
       or (sightings.get(reader.process) is some(seen) and seen.standing is :free)
   }
 
+  // No pause is planned that's shorter than --min-pause.
+  claim before brakes.pause(_, planned, _) {
+    planned.until - planned.since >= old @policy.min_pause
+  }
+
   // A reader that has sought backward, stalled or changed files ends the step in no group.
   claim if succeeds {
     every earlier in old @readers {
@@ -289,7 +295,9 @@ pub fn Fleet.step(
 // The next step is due `interval` after the last, or sooner if a pause has to end.
 pub fn Fleet.next_step(self, interval: Duration) -> MonotonicTime {
   claim every reader in @readers {
-    if reader.allowance.pause is some(pause) { result <= pause.until }
+    if reader.allowance.pause is some(pause) {
+      result <= pause.until and if reader.is_caught_up { result <= pause.since + @policy.min_pause }
+    }
   }
 
   var due = @last_step + interval

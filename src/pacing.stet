@@ -79,6 +79,24 @@ fn order_for(
   now: MonotonicTime,
   end_by: MonotonicTime,
 ) -> Order {
+  // Once half of the lead is gone, a pause only goes on until the minimum, if there is one.
+  claim if reader.is_paused() and (lead <= policy.lead / 2 or reader.is_caught_up) {
+    result is :resume(_) | :draw_out
+  }
+
+  claim if result is :draw_out {
+    policy.min_pause > 0s
+      and reader.allowance.pause is some(pause)
+      and now < pause.since + policy.min_pause
+  }
+
+  // The rear only cuts the minimum short by having reached the reader, or being about to.
+  claim if result is :resume(:caught_up) and reader.allowance.pause is some(pause) {
+    if policy.min_pause > 0s and now < pause.since + policy.min_pause {
+      lead <= 0 or end_by < pause.since + policy.min_pause
+    }
+  }
+
   if reader.allowance.pause is some(pause) {
     if reader.group is none { return :resume(:left_group) }
     if not policy.pause_jobs and reader.standing is :job | :hidden { return :resume(:may_be_job) }
@@ -156,6 +174,8 @@ fn spare(edit reader: Reader, edit log: List<Event>) {
 
 // Pauses and resumes readers, going by where they were at the look that began at `seen_at`.
 pub fn pace(edit readers: [Reader], policy: Policy, seen_at: MonotonicTime, edit log: List<Event>) {
+  proved require every reader in readers { reader.allowance.min_pause == policy.min_pause }
+
   // The rearmost reader in a group is never left paused, and nor is one that's in no group.
   claim if succeeds {
     every reader in readers {
@@ -189,13 +209,22 @@ pub fn pace(edit readers: [Reader], policy: Policy, seen_at: MonotonicTime, edit
 
   claim before brakes.pause(_, _, deadline) { deadline <= seen_at + stale_after }
 
+  claim before brakes.pause(_, planned, _) { planned.until - planned.since >= policy.min_pause }
+
   claim every at, reader in readers {
     earlier = (old readers)[at]
     reader.is_seen_as(earlier) and reader.continues(earlier)
   }
 
   for at in 0..readers.size {
+    invariant every place, reader in readers {
+      earlier = (old readers)[place]
+      reader.group == earlier.group and reader.is_seen_as(earlier) and reader.continues(earlier)
+    }
+
     lead = lead_of(readers[at], readers)
+    prove if lead > policy.lead { is_ahead(readers[at], readers, policy.lead) }
+    prove if lead > policy.lead { is_ahead(readers[at], old readers, policy.lead) }
 
     // A fast rear could pass a paused reader before the next look. A third of the time is kept in
     // hand, in case it speeds up.

@@ -60,6 +60,7 @@ pub type Reader {
 
 pub fn Reader.new(process: ProcessId, policy: Policy, now: MonotonicTime) -> Reader {
   claim result.allowance.terms is none
+  claim result.allowance.min_pause == policy.min_pause
   claim result.allowance.max_pause == policy.max_pause
 
   Reader {
