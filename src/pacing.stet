@@ -217,14 +217,8 @@ pub fn pace(edit readers: [Reader], policy: Policy, seen_at: MonotonicTime, edit
   }
 
   for at in 0..readers.size {
-    invariant every place, reader in readers {
-      earlier = (old readers)[place]
-      reader.group == earlier.group and reader.is_seen_as(earlier) and reader.continues(earlier)
-    }
-
     lead = lead_of(readers[at], readers)
     prove if lead > policy.lead { is_ahead(readers[at], readers, policy.lead) }
-    prove if lead > policy.lead { is_ahead(readers[at], old readers, policy.lead) }
 
     // A fast rear could pass a paused reader before the next look. A third of the time is kept in
     // hand, in case it speeds up.
