@@ -75,3 +75,89 @@ Each of these is documented, and was seen.
 - A pause that ends because the rear exited or sought backward is reported as `the rear caught up`.
 - If convoy and its guard are both killed, the leader stays stopped, even under a new convoy.
 - Any program that binds the lock's name keeps convoy off the file, and is called another convoy.
+
+## 2027-01-08, at b9e2caf
+
+A second review of the same code, which looked at what a pause does to the program that's paused,
+at readers that work in batches, and at the measurements.
+
+These behaved as documented, with real processes: three readers of 512 threads each at 200 to 300
+MiB/s (the rearmost was never found stopped), 40 readers in one group, 600 files, too few
+descriptors, extreme `--slow`, `--stall`, `--interval`, `--lead` and `--max-pause`, `nohup`, the
+guard killed during a pause, closed and full outputs, the strip as convoy's own input, a FIFO or a
+folder as FILE, and three checksums of an uncached file. Nothing was run as another user.
+
+As above, `strip` is a large sparse file, and readers are started with `setsid`. The options are the
+defaults unless a case gives some. Starting offsets are in MiB.
+
+### Bugs, worst first
+
+**1. A pause can silently cut data out of a detector's output, or make it fail.** Run `convoy strip`,
+crop at 12 MiB/s from 340, and `python3 -u cloud.py | python3 sink.py`.
+
+    # cloud.py
+    import sys
+    strip = open("strip", "rb", 0)
+    strip.seek(600 << 20)
+    for _ in range(300): sys.stdout.buffer.write(strip.read(1 << 20))
+
+    # sink.py
+    import sys, time
+    total = 0
+    while block := sys.stdin.buffer.read(256 << 10): total += len(block); time.sleep(0.015)
+    print(total)
+
+- Right: 314572800, as it prints with `--allowance 0s`. SPEC.md only has leaders delayed, and
+  README.md says that "the programs need no changes". Neither it nor NOTES.md warns of this.
+- Seen: 311492608, 310706176 and 313327616 in three runs, each with 14 or 15 pauses. The pipeline
+  exited with 0 under `pipefail`, and the report looked normal.
+- `PYTHONUNBUFFERED=1`, which containers often set, does the same as `-u`. With it, a detector that
+  `print`s 1 MiB lines into `gzip` lost 33 MB of 629 MB in 51 pauses (`--lead 8M --reach 200M`).
+  With Python's buffering on, cloud.py lost nothing.
+- A C detector that reads 1 MiB, calls `epoll_wait` for 10 ms, and exits if that fails, died at its
+  first pause with `Interrupted system call`. It has no signal handlers, and it finishes unpaced.
+- Linux does this on any stop, and a detector that retries short writes and `EINTR` is safe. So it
+  may be the promise that has to change, and that's for the owner to decide.
+
+**2. A reader that works in batches is taken for twice as fast as it is, so the wrong readers are
+grouped and split.** Water reads 32 tiles of 1 MiB, 5 ms apart, then sleeps for 1.5 s, and repeats.
+That's 19 MiB/s, and it never stands still for `--stall`. Run it for 45 s with `convoy strip`, and
+one of these. Both start at 0.
+
+- With cloud at a steady 70 MiB/s. Right: two groups and no pauses, since water has 27% of cloud's
+  speed and `--slow` is 50. That's what a steady water at 19 MiB/s gets.
+  Seen: water was mostly listed at about 40 MiB/s, and joined cloud's group. It wasn't split off
+  until 26 s, and each time it was soon back. Cloud was held for 30.7 s of the 45, and read
+  1.1 GiB where it would have read 3.1.
+- With crop at a steady 19 MiB/s. Right: one group throughout, since their speeds are the same.
+  Seen: `crop leaves group N: it's persistently slow`, 8 times. Nobody was ever paused, so this
+  isn't the last review's bug 2.
+
+**3. A reader that maps the file and closes its descriptor isn't measured.** That's a usual way to
+use `mmap`. Drop a 512 MiB file from the cache, and start `convoy --until-done FILE`. Then run a
+program that opens it, maps it, closes the descriptor, and touches every page over 5 s.
+
+- Right: about 512 MiB from storage, and convoy exits. README.md says of readers that use `mmap`
+  that "their reads from storage are still measured". Without the `close`, it reported 504 MiB.
+- Seen: convoy was still waiting 2 s after the reader had ended, and when stopped it printed
+  `total: 0 readers, 0 pauses (0.000s), reads not measured`. The kernel had counted all 512 MiB.
+  NOTES.md only counts reads while the file is open, but README.md makes no such exception.
+
+The last review's bug 2 needs no head start. With `--lead 8M --reach 32M`, three readers that take
+1 MiB at a time and sleep, at 3, 4 and 5 MiB/s, had 6 splits as `persistently slow` in 25 s. One
+was listed at 14.7 MiB/s.
+
+### Known gaps that could hurt, for the owner to decide
+Each of these was seen, and is new to this file.
+- `--pid` hides the unlisted readers altogether. With just the leader's id, it's never paused, and
+  the report doesn't say why. "Pace only this process" doesn't tell a user to list the rear too.
+- `--allowance PID=0s` does nothing if PID is a wrapper's, as `$!` is after
+  `timeout 100 cloud strip &`. Cloud was paused as usual, and no line said that the id went unused.
+- A script that reads through short-lived children, as with `dd count=1` in a loop, is reported with
+  a wrong figure and no warning. For 512 MiB from the disk, the total was
+  `35 readers, 0 pauses (0.000s), 1.0 KiB read, 0 B from storage`.
+- Ctrl-S in convoy's terminal stops all pacing. With `--lead 8M --reach 32M`, 8 s of it put cloud
+  out of reach for good. The listing that followed had the new time and the 8 s old offsets. Only
+  NOTES.md says that blocked output stops pacing.
+- With `--until-done`, any brief reader that comes before the detectors ends convoy with 0, as
+  `head -c 1G strip | cksum` did.
