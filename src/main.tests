@@ -72,3 +72,12 @@ test "a minimum pause has to be a time from 0 to 25 ms under the maximum" with s
     expect run_command("--help").stdout.contains("--min-pause TIME")
   })
 }
+
+test "the help warns of what a pause can do, and says how to spare a detector" with scenarios {
+  with_tool(() => {
+    help = run_command("--help").stdout
+    for words in ["cut a write short", "make a wait fail", "lost silently", "--allowance NAME=0s"] {
+      expect help.contains(words)
+    }
+  })
+}
