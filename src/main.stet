@@ -49,6 +49,8 @@ claim never uses network except [watched.lock, network.io]
 const defaults = Policy {}
 
 // Keeps programs that are scanning the same FILE close enough together to share the disk cache.
+// A pause can cut a write short or make a wait fail. Unless the program retries, it may die, or its
+// output may be lost silently. To spare one, give --allowance NAME=0s.
 data Options {
   files: Files,
   pid: List<Pid>,  // pace only this process
