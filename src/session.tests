@@ -176,6 +176,44 @@ test "a session is done just when nobody has the file open, whoever opened it la
   expect is_done == closes
 }
 
+// Each reading takes 100 us, so a slice of a search gets through about 20 idle processes.
+shared type LoadedClock { spent: Duration = 0s }
+
+LoadedClock is Clock {
+  forward now, monotonic_micros
+
+  fn monotonic(edit self) -> MonotonicTime {
+    @spent += 100us
+    Clock.monotonic() + @spent
+  }
+}
+
+type Millis = Int where 10 <= it <= 3000
+type Crowd = Int where 0 <= it <= 60
+
+test "a new reader is found in about 250 ms, and seen at the next look, whatever the interval" (
+  interval: Millis,
+  crowd: Crowd,
+  arrival: Millis,
+) {
+  sim.set_max_delay(0ms)
+  machine.put("/strip", "pixels")
+  for pid in 10..=10 + crowd { machine.run(pid) }
+  plan = Plan { ..plan_for_strip(), interval: interval * 1ms }
+  with Clock = LoadedClock {} {
+    _ = tasks.race(
+      () => run(plan),
+      () => {
+        _ = tasks.sleep(arrival * 1ms)
+        machine.open(10, 3, "/strip")
+        tasks.sleep(350ms + plan.interval)
+      },
+    )
+  }
+
+  expect Stdout.out.contains("total: 1 reader,")
+}
+
 table Place | group: Int | session: Int {
   shell     | 20         | 20
   job       | 21         | 20
