@@ -1,8 +1,7 @@
 # Notes
 
 ## Open questions about the spec
-- **Should a pause last `--min-pause` even if the rear would pass the reader?** It doesn't, since rule 1 comes first. The pause is put off until the lead is long enough, and one that's under way ends early if the rear turns out to be too close.
-- **Has a reader run out when it has too little in hand for `--min-pause`?** With a plain TIME it has, and gets the usual line, since it will never be paused again. One that earns just waits until it has enough. Calling that running out too would give a line after every pause to a reader that's keeping up, as with `500ms+100%` and `--min-pause 420ms`.
+There are none.
 
 ## Rules that must always hold
 1. The rearmost reader in a group is never paused.
@@ -19,7 +18,9 @@
 12. Without `--min-pause`, or with `0s`, no pause is put off or drawn out for being short.
 
 ## Other rules that a user would notice
-The owner has settled these seven:
+The owner has settled these nine:
+- Sparing the rearmost reader outranks `--min-pause`. A pause is put off until the lead is long enough, and one that's under way ends early if the rear turns out to be too close.
+- Only a plain TIME runs out for having too little in hand for `--min-pause`. One that earns just waits until it has enough.
 - A stop by someone else that no look sees counts as scanning time.
 - Where /proc hides processes, nobody is paused without `--pause-jobs`, not even a reader that was started with `setsid`.
 - Any process that's reading a file that the operator names may be paused, unless another rule spares it. Readers of other files are never touched.
@@ -73,6 +74,6 @@ The rest:
 - `--pid` means the process that has that id when convoy starts, and not a later one that's given it. A thread's id is refused.
 - `--until-done` waits for a first reader, unless every process that `--pid` lists has exited. It then ends as soon as a whole search finds nobody with a watched file open, even if another program is about to open one.
 - A process that convoy may not look at is passed over, and one that it may not signal is grouped but never paused.
-- New readers are found within about 250 ms, or a few seconds on a machine with tens of thousands of open files. A known reader's new descriptors are found within about 250 ms even there, unless it's the readers that have so many.
+- New readers are found within about 250 ms, whatever `--interval` is, and are first looked at by the next look. The search uses at most about 8% of a processor, so it takes longer past a few thousand open files, and a few seconds with tens of thousands. A known reader's new descriptors are found within about 250 ms even there, unless it's the readers that have so many.
 - Reads are the kernel's counts for each process, from when it's found, while it has a watched file open. They include its other files, and leave out its children and whatever it read after the last look at it. If a thread ends and a child is waited for between the same two looks, what that thread read since the first is left out too.
 - While the report's output is blocked, nobody is paced, and the guard ends any pause on time. A request to stop then takes 5 s, and the totals are lost. If the output is closed, or the guard turns out to be gone when a pause is to begin, convoy releases everyone, prints the totals if it can, and exits with 1.

@@ -7,8 +7,10 @@ import ./procfs { Status }
 import ./readers { Condition, Pid, ProcessId, Sighting, Standing }
 import ./scans { Cursor, FileId }
 
-// Searching a whole machine takes a while, so it's done a slice at a time between looks.
+// Searching a whole machine takes a while, so it's done a slice at a time between looks. The
+// slices are at most `search_rest` apart, however far apart the looks are.
 const search_slice = 2ms
+pub const search_rest = 25ms
 const search_every = 250ms
 const batch_size = 8
 

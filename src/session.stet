@@ -85,6 +85,16 @@ fn fresh<T>(look: fn() -> T fails io.Error) -> (T, MonotonicTime, MonotonicTime)
   }
 }
 
+// Waits for the next look, and goes on searching meanwhile. False if the wait was interrupted.
+fn Session.search_until(edit self, due: MonotonicTime) -> Bool {
+  loop {
+    @lookout.search()
+    wait = min(due - Clock.monotonic(), lookout.search_rest)
+    if tasks.sleep(wait) is not :woke { return false }
+    if Clock.monotonic() >= due { return true }
+  }
+}
+
 fn Session.keep_pacing(edit self) {
   var next_status = @started + @plan.status_every
   loop {
@@ -98,9 +108,7 @@ fn Session.keep_pacing(edit self) {
       next_status = Clock.monotonic() + @plan.status_every
     }
 
-    @lookout.search()
-    wait = @fleet.next_step(@plan.interval) - Clock.monotonic()
-    if tasks.sleep(wait) is not :woke { return }
+    if not @search_until(@fleet.next_step(@plan.interval)) { return }
   }
 }
 

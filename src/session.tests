@@ -108,7 +108,7 @@ test "whatever makes a session fail, its report ends with the totals" {
   expect not pace_for(2s) and Stdout.out.contains("total: ")
 }
 
-const readings_to_freeze = 160
+const readings_to_freeze = 400
 
 test "the freezes reach past the end of the first pause" {
   expect pace_for(2s, freezes: [(readings_to_freeze - 1, 10s)])
