@@ -40,9 +40,39 @@ with Fs, Disk, FileInfo, FileControl = FakeDisk.new(),
   Guard = FakeGuard.new(),
   Process, ProcessControl = FakeProcess { live_pids: [10, 11, 12, 13] }
 
+// Reads `batch` tiles that are `gap` apart, then sleeps for `rest`, and repeats.
+data Rhythm {
+  tile: Int,
+  rest: Duration,
+  batch: Int = 1,
+  gap: Duration = 0s,
+  tiles_read: Int = 0,
+  asleep_for: Duration = 0s,
+}
+
+// In bytes a second.
+fn Rhythm.pace(self) -> F64 {
+  F64(@tile * @batch) / (@gap * (@batch - 1) + @rest).float_seconds()
+}
+
+// Returns how much it read. A sleep runs on while the program is stopped, as on Linux.
+fn Rhythm.live(edit self, time: Duration, is_stopped: Bool) -> Int {
+  @asleep_for -= time
+  if is_stopped { @asleep_for = max(@asleep_for, 0s) }
+
+  before = @tiles_read
+  while @asleep_for < 0s {
+    @tiles_read += 1
+    @asleep_for += if @tiles_read % @batch == 0 { @rest } else { @gap }
+  }
+
+  (@tiles_read - before) * @tile
+}
+
 data Program {
   name: Text,
-  speed: Int,  // in bytes a millisecond
+  speed: Int,              // in bytes a millisecond
+  rhythm: Rhythm? = none,  // in place of that steady speed
   file: File? = :strip,
   descriptor: Int = 3,
   offset: Int = 0,
@@ -82,13 +112,14 @@ fn world_of(speeds: [Int], policy: Policy = tuning) -> World {
 fn Program.live(edit self, time: Duration, policy: Policy) {
   speed = if @is_halted { 0 } else { @speed }
   @still_for = if speed == 0 or @stopped_for is not none { @still_for + time } else { 0s }
+  if edit @rhythm is some(rhythm) { @offset += rhythm.live(time, @stopped_for is not none) }
   if edit @stopped_for is some(stopped_for) {
     stopped_for += time
     @held += time
     @excess += time
     expect stopped_for <= policy.max_pause
   } else {
-    @offset += speed * time.micros() / 1000
+    if @rhythm is none { @offset += speed * time.micros() / 1000 }
     @idle = if speed == 0 { @idle + time } else { 0s }
     if @is_grouped and not @is_halted and @terms is some(terms) {
       @scanned += time
@@ -748,4 +779,62 @@ test "a pause is put off until the rear would take long enough to reach the lead
   world.fleet = Fleet.new(Policy { ..close, min_pause: 1s, max_pause: 2s })
   _ = world.run_until(now => now.programs[cloud].stopped_for is not none)
   expect 18 << 20 <= world.widest_gap < 19 << 20  // Crop takes 1.5 s over that.
+}
+
+// Has a look every 25 ms, as by default.
+fn world_in(rhythms: [Rhythm], policy: Policy = Policy {}) -> World {
+  var world = world_of(rhythms.map(_ => 1), policy)
+  world.interval = 25ms
+  for at, rhythm in rhythms { world.programs[at].rhythm = rhythm }
+  world
+}
+
+fn steady(mib_a_second: Int) -> Rhythm { Rhythm { tile: (mib_a_second << 20) / 50, rest: 20ms } }
+
+// That's 19 MiB/s in all.
+const in_batches = Rhythm { tile: 1 << 20, batch: 32, gap: 5ms, rest: 1.5s }
+
+// Runs for `time`, and expects `is_right` after each look.
+fn World.watch(edit self, time: Duration, is_right: fn(World) -> Bool) {
+  end = Clock.monotonic() + time
+  _ = @run_until(now => {
+    expect is_right(now)
+    Clock.monotonic() >= end
+  })
+}
+
+fn World.speed_of(self, at: Int) -> F64 { @fleet.readers[at].speed() else panic("it's known") }
+
+fn World.is_listed(self, at: Int, low_mib: Int, high_mib: Int) -> Bool {
+  F64(low_mib << 20) <= @speed_of(at) <= F64(high_mib << 20)
+}
+
+fn World.is_together(self) -> Bool {
+  numbers = @groups()
+  numbers.all(number => number != 0 and number == numbers[0])
+}
+
+test "a reader that works in batches isn't grouped with one that's nearly four times as fast" {
+  var world = world_in([in_batches, steady(70)])
+  world.wait(each(0s, 100ms, 1s))
+  world.run(10s)
+  world.watch(35s, now => now.is_listed(0, 13, 26) and not now.is_together())
+  expect world.programs[1].held < 5s
+}
+
+test "it stays with a steady one of the same speed" {
+  var world = world_in([in_batches, steady(19)])
+  world.wait(each(0s, 100ms, 1s))
+  world.run(10s)
+  world.watch(35s, now => now.is_listed(0, 13, 26) and now.is_together())
+  expect not world.log.any(event => event.change is :left(_, _))
+}
+
+test "a reader that really slows down is split off" {
+  var world = world_in([steady(20), each(steady(20), in_batches)])
+  world.run(10s)
+  expect world.is_together()
+  world.programs[1].rhythm = steady(5)
+  world.run(10s)
+  expect world.log.any(event => event.pid == 11 and event.change is :left(_, :too_slow))
 }
