@@ -50,11 +50,6 @@ data Rhythm {
   asleep_for: Duration = 0s,
 }
 
-// In bytes a second.
-fn Rhythm.pace(self) -> F64 {
-  F64(@tile * @batch) / (@gap * (@batch - 1) + @rest).float_seconds()
-}
-
 // Returns how much it read. A sleep runs on while the program is stopped, as on Linux.
 fn Rhythm.live(edit self, time: Duration, is_stopped: Bool) -> Int {
   @asleep_for -= time
@@ -837,4 +832,24 @@ test "a reader that really slows down is split off" {
   world.programs[1].rhythm = steady(5)
   world.run(10s)
   expect world.log.any(event => event.pid == 11 and event.change is :left(_, :too_slow))
+}
+
+type BatchSize = Int where 1 <= it <= 64
+type GapMillis = Int where 1 <= it <= 50
+type RestMillis = Int where 10 <= it <= 1900  // under --stall
+data Habit { batch: BatchSize, gap: GapMillis, rest: RestMillis }
+
+fn Habit.cycle(self) -> Duration { (@gap * (@batch - 1) + @rest) * 1ms }
+
+fn Habit.at(self, mib_a_second: Int) -> Rhythm {
+  tile = (mib_a_second << 20) * @cycle().ms() / 1000 / @batch
+  Rhythm { tile, batch: @batch, gap: @gap * 1ms, rest: @rest * 1ms }
+}
+
+test "after a few batches, a speed is within a quarter of the true one, whatever the rests" (
+  habit: Habit,
+) {
+  var world = world_in([habit.at(20), steady(1)])
+  world.run(1s + 6 * habit.cycle())
+  world.watch(1s + 2 * habit.cycle(), now => now.is_listed(0, 15, 25))
 }
