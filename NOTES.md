@@ -57,6 +57,7 @@ The rest:
 - Processes that share one descriptor, as a wrapper and its child do, are each a reader at the same offset.
 - Only the net movement between two looks is seen.
 - A reader joins a group once its speed has been measured for 250 ms, and again after a backward seek, a stall or a change of file. Time spent paused doesn't count toward a speed or a stall.
+- A speed is an average over about the last second, or four of the reader's longest recent rests if that's longer. So a reader that works in batches can be misjudged for its first few, and takes longer to be found slow.
 - A leader that hasn't moved for `--stall`, counting its pauses, isn't paused again until it moves. So one that hangs leaves within about twice `--stall` and one pause.
 - A reader with no company has a group of its own, and groups merge when they're within `--reach` and alike in speed.
 - A leader that gets further ahead than `--reach` plus `--lead` leaves its group.

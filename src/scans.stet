@@ -15,34 +15,44 @@ pub type Break = sought_backward | stalled | changed_files | closed_file
 // A speed isn't trusted until it has been measured for this long.
 const warm_up = 250ms
 
-// A speed is an average over about this much of the reader's latest running time.
-const speed_memory = 1s
+// A speed is an average over about this much of the latest time, or this many of the reader's rests
+// if that's longer. So a rest only takes about a fifth off it, and the next batch puts that back.
+const shortest_memory = 1s
+const rests_remembered = 4
+
+// A speed is measured from one move to the next, so that a reader that takes a large tile and then
+// computes for a while has a steady speed.
+type Speedometer { speed: F64 = 0.0, measured: Duration = 0s, memory: Duration = shortest_memory }
+
+// Takes in a move that was seen `time` after the last look, and had `rest` before that.
+fn Speedometer.record(edit self, bytes: Int, rest: Duration, time: Duration) {
+  // A long rest fades slowly, so that it's still remembered after a long batch.
+  took = rest + time
+  @memory = max(max(shortest_memory, rest * rests_remembered), @memory - took / rests_remembered)
+
+  past = min(@measured, @memory)
+  if past + took > 0s {
+    @speed = (@speed * past.float_seconds() + F64(bytes)) / (past + took).float_seconds()
+  }
+
+  @measured += took
+}
 
 // An unbroken forward pass through one file. Its times leave out the time spent paused.
 pub type Scan {
   pub readonly cursor: Cursor,
   pub readonly idle: Duration = 0s,  // since the offset last moved
-  measured: Duration = 0s,
-  average_speed: F64 = 0.0,
+  running: Speedometer = Speedometer {},
 }
 
 // In bytes a second, or none while the scan is too young to tell.
 pub fn Scan.speed(self) -> F64? {
-  if @measured >= warm_up { @average_speed } else { none }
+  if @running.measured >= warm_up { @running.speed } else { none }
 }
 
-// The speed is measured from one move to the next, so that a reader that takes a large tile and
-// then computes for a while has a steady speed.
 fn Scan.move_to(edit self, offset: Offset, ran: Duration) {
-  took = @idle + ran
-  period = @measured + took
-  if period > 0s {
-    bytes = @average_speed * @measured.float_seconds() + F64(offset - @cursor.offset)
-    @average_speed = bytes / period.float_seconds()
-  }
-
+  @running.record(offset - @cursor.offset, @idle, ran)
   @cursor.offset = offset
-  @measured = min(period, speed_memory)
   @idle = 0s
 }
 
