@@ -853,3 +853,24 @@ test "after a few batches, a speed is within a quarter of the true one, whatever
   world.run(1s + 6 * habit.cycle())
   world.watch(1s + 2 * habit.cycle(), now => now.is_listed(0, 15, 25))
 }
+
+fn World.has_split(self) -> Bool { @log.any(event => event.change is :left(_, :too_slow)) }
+
+test "pausing a leader that sleeps between tiles doesn't get its equal split off" {
+  sleeper = Rhythm { tile: 1229 << 10, rest: 100ms }
+  var world = world_in([sleeper, sleeper])
+  world.programs[cloud].offset = 600 << 20
+  world.run(1s)
+  world.watch(36s, now => {
+    now.is_together() and now.is_listed(cloud, 9, 16) and now.is_listed(crop, 9, 16)
+  })
+
+  expect world.programs[cloud].held > 25s and not world.has_split()
+}
+
+test "nor is anyone split off among three that sleep for longer" {
+  rhythms = [3, 4, 5].map(speed => Rhythm { tile: 1 << 20, rest: 1s / speed })
+  var world = world_in(rhythms, close)
+  world.run(25s)
+  expect world.is_together() and world.programs[2].held > 5s and not world.has_split()
+}

@@ -37,3 +37,16 @@ def a_reader_that_works_in_batches_is_grouped_by_its_whole_speed():
     for water in [outrun, matched]:
         assert 13 <= min(speeds(report, water)) and max(speeds(report, water)) <= 26
     assert cloud.held < 5, cloud.held
+
+
+@scenario
+def pausing_a_leader_that_sleeps_doesnt_make_it_seem_faster():
+    crop, cloud = (Detector(name, "strip", 1229, sleep_ms=100) for name in ["crop", "cloud"])
+    cloud.jump_ahead()
+    cloud.tell("timer on")
+    convoy = Convoy("strip --status 200ms")
+    time.sleep(12)
+    report = convoy.report()
+    assert "leaves" not in report and cloud.held > 8
+    for reader in [crop, cloud]:
+        assert 9 <= min(speeds(report, reader)) and max(speeds(report, reader)) <= 16
