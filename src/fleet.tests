@@ -874,3 +874,29 @@ test "nor is anyone split off among three that sleep for longer" {
   world.run(25s)
   expect world.is_together() and world.programs[2].held > 5s and not world.has_split()
 }
+
+type Pace = Int where 14 <= it <= 20  // in MiB/s, so the slowest has 70% of the fastest's
+type HeadStartMib = Int where 0 <= it <= 600
+
+test "however a leader sleeps and is paused, it isn't taken for faster, and nobody is split off" (
+  habits: (Habit, Habit),
+  paces: (Pace, Pace),
+  head_start: HeadStartMib,
+  has_short_lead: Bool,
+) {
+  policy = Policy { lead: if has_short_lead { 8 << 20 } else { 256 << 20 } }
+  var world = world_in([habits.0.at(paces.0), habits.1.at(paces.1)], policy)
+  world.programs[0].offset = head_start << 20
+
+  // The speeds settle while neither can be paused.
+  for edit program in world.programs { program.standing = :job }
+  world.run(1s + 6 * max(habits.0.cycle(), habits.1.cycle()))
+  for edit program in world.programs { program.standing = :free }
+  world.log.clear()
+
+  world.watch(20s, now => {
+    now.is_listed(0, 0, paces.0 * 4 / 3) and now.is_listed(1, 0, paces.1 * 4 / 3)
+  })
+
+  expect world.is_together() and not world.has_split()
+}
