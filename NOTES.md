@@ -1,7 +1,7 @@
 # Notes
 
 ## Open questions about the spec
-There are none.
+- **Should a leader be left to run until its speed has settled?** It isn't, so as to go on pausing as before. But its rests can't be seen while it's paused nearly all the time. So one with a head start that's paused during its first batch keeps that batch's speed while the gap closes. If that's about twice the rear's, the rear can be split off until the leader has run for a few batches.
 
 ## Rules that must always hold
 1. The rearmost reader in a group is never paused.
@@ -16,6 +16,7 @@ There are none.
 10. Nothing but scanning earns allowance, and no process spends or changes another's.
 11. Convoy plans no pause that's shorter than `--min-pause`.
 12. Without `--min-pause`, or with `0s`, no pause is put off or drawn out for being short.
+13. Once speeds have settled, a reader isn't split off as slow if its true pace is well over `--slow` of the fastest's.
 
 ## Other rules that a user would notice
 The owner has settled these nine:
@@ -56,8 +57,9 @@ The rest:
 - Convoy exits with 1 if it can't make a file's lock, and with 2 if a name passes to another file while it's starting.
 - Processes that share one descriptor, as a wrapper and its child do, are each a reader at the same offset.
 - Only the net movement between two looks is seen.
-- A reader joins a group once its speed has been measured for 250 ms, and again after a backward seek, a stall or a change of file. Time spent paused doesn't count toward a speed or a stall.
+- A reader joins a group once its speed has been measured for 250 ms, and again after a backward seek, a stall or a change of file. Time spent paused doesn't count toward a stall, or make a reader seem slow.
 - A speed is an average over about the last second, or four of the reader's longest recent rests if that's longer. So a reader that works in batches can be misjudged for its first few, and takes longer to be found slow.
+- A sleep can run on during a pause. So a paused reader's speed only falls if it reads less in its running time, and only rises by what its pauses can't explain. A pause explains the first move after it, and can hide a rest as long as the reader's longest recent one. So a leader whose runs between pauses are much shorter than its rests isn't seen to speed up. A reader is only split off if it's slow in its running time.
 - A leader that hasn't moved for `--stall`, counting its pauses, isn't paused again until it moves. So one that hangs leaves within about twice `--stall` and one pause.
 - A reader with no company has a group of its own, and groups merge when they're within `--reach` and alike in speed.
 - A leader that gets further ahead than `--reach` plus `--lead` leaves its group.

@@ -884,8 +884,22 @@ test "however a leader sleeps and is paused, it isn't taken for faster, and nobo
   head_start: HeadStartMib,
   has_short_lead: Bool,
 ) {
-  policy = Policy { lead: if has_short_lead { 8 << 20 } else { 256 << 20 } }
-  var world = world_in([habits.0.at(paces.0), habits.1.at(paces.1)], policy)
+  pace_sleepers(habits, paces, head_start, lead_mib: if has_short_lead { 8 } else { 256 })
+}
+
+test "nor when each of its rests falls in a pause" {
+  habits = (Habit { batch: 6, gap: 34, rest: 230 }, Habit { batch: 1, gap: 1, rest: 10 })
+  pace_sleepers(habits, (17, 14), head_start: 0, lead_mib: 8)
+}
+
+fn pace_sleepers(
+  habits: (Habit, Habit),
+  paces: (Pace, Pace),
+  head_start: HeadStartMib,
+  lead_mib: Int,
+) {
+  var world =
+    world_in([habits.0.at(paces.0), habits.1.at(paces.1)], Policy { lead: lead_mib << 20 })
   world.programs[0].offset = head_start << 20
 
   // The speeds settle while neither can be paused.
@@ -899,4 +913,30 @@ test "however a leader sleeps and is paused, it isn't taken for faster, and nobo
   })
 
   expect world.is_together() and not world.has_split()
+}
+
+test "a leader that's underrated when its pauses begin isn't split off for that" {
+  habits = [Habit { batch: 41, gap: 1, rest: 270 }, Habit { batch: 29, gap: 1, rest: 281 }]
+  var world = world_in([habits[0].at(14), habits[1].at(18)], Policy { lead: 8 << 20 })
+  world.programs[0].offset = 92 << 20
+  world.run(40s)
+  expect not world.has_split()
+}
+
+test "a reader that slows down while its leader is being paused is still split off" {
+  var world = world_in([steady(20), steady(20)])
+  world.programs[cloud].offset = 600 << 20
+  world.run(10s)
+  world.programs[crop].rhythm = steady(5)
+  world.run(10s)
+  expect world.has_split() and not world.is_together()
+}
+
+test "so is the rear, when a leader that's being paused really speeds up" {
+  var world = world_in([steady(20), steady(12)])
+  world.run(35s)
+  expect world.programs[cloud].held > 0s
+  world.programs[cloud].rhythm = steady(60)
+  world.run(10s)
+  expect world.has_split() and not world.is_together()
 }

@@ -52,7 +52,9 @@ fn review(edit member: Reader, group: Spread, policy: Policy, elapsed: Duration)
   // It takes more distance to leave than to join, or a reader at the edge would keep doing both.
   if own.front - group.rear - policy.lead > policy.reach { return :out_of_reach }
 
-  is_slow = Spread { ..own, fastest: group.fastest }.is_uneven(policy)
+  // Pauses keep a speed from being corrected upward, so the member gets the benefit of the doubt.
+  top_speed = member.tracker.scan?.top_speed() else panic("a member is scanning")
+  is_slow = Spread { ..own, slowest: top_speed, fastest: group.fastest }.is_uneven(policy)
   member.note_pace(is_slow, elapsed)
   if is_slow and member.slow_for >= policy.patience { :too_slow } else { none }
 }

@@ -155,7 +155,7 @@ pub fn Reader.observe(edit self, sighting: Sighting, now: MonotonicTime, policy:
   @held_at_last_look = @allowance.held(now)
 
   former_offset = @offset()
-  ending = @tracker.follow(sighting.cursors, ran, policy)
+  ending = @tracker.follow(sighting.cursors, ran, policy, held: now - @last_look - ran)
   if ending is not none { @group = none }
   if @offset() != former_offset { @last_move = now }
   if @tracker.scan is not none { @has_scanned = true }

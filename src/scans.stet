@@ -20,40 +20,74 @@ const warm_up = 250ms
 const shortest_memory = 1s
 const rests_remembered = 4
 
-// A speed is measured from one move to the next, so that a reader that takes a large tile and then
-// computes for a while has a steady speed.
-type Speedometer { speed: F64 = 0.0, measured: Duration = 0s, memory: Duration = shortest_memory }
+// A rest is forgotten over this many times its length, so that it outlasts a long batch.
+const rest_lifetime = 32
 
-// Takes in a move that was seen `time` after the last look, and had `rest` before that.
-fn Speedometer.record(edit self, bytes: Int, rest: Duration, time: Duration) {
-  // A long rest fades slowly, so that it's still remembered after a long batch.
-  took = rest + time
-  @memory = max(max(shortest_memory, rest * rests_remembered), @memory - took / rests_remembered)
+// The longest time that a reader has lately stood still while it was free to run.
+type Rest { seen: Duration = 0s, age: Duration = 0s }
 
-  past = min(@measured, @memory)
+fn Rest.length(self) -> Duration { @seen - @age / rest_lifetime }
+
+fn Rest.record(edit self, idle: Duration, ran: Duration, held: Duration) {
+  @age += idle + ran
+  if idle >= @length() {
+    self = Rest { seen: idle }
+  } else if held > 0s and idle + ran + held >= @length() {
+    @age = 0s  // The pause may have hidden another.
+  }
+}
+
+type Speedometer { speed: F64 = 0.0, measured: Duration = 0s }
+
+fn Speedometer.record(edit self, bytes: F64, took: Duration, memory: Duration) {
+  past = min(@measured, memory)
   if past + took > 0s {
-    @speed = (@speed * past.float_seconds() + F64(bytes)) / (past + took).float_seconds()
+    @speed = (@speed * past.float_seconds() + bytes) / (past + took).float_seconds()
   }
 
   @measured += took
 }
 
-// An unbroken forward pass through one file. Its times leave out the time spent paused.
+// An unbroken forward pass through one file.
 pub type Scan {
   pub readonly cursor: Cursor,
-  pub readonly idle: Duration = 0s,  // since the offset last moved
-  running: Speedometer = Speedometer {},
+  pub readonly idle: Duration = 0s,  // since the offset last moved, leaving out pauses
+  held: Duration = 0s,               // in pauses since then
+  rest: Rest = Rest {},
+  // A reader may have spent some of a pause sleeping, or waiting for work that went on without it.
+  // So its own pace is somewhere between these two. They're the same if it hasn't been paused.
+  at_most: Speedometer = Speedometer {},
+  at_least: Speedometer = Speedometer {},
+  pace: F64 = 0.0,
 }
 
 // In bytes a second, or none while the scan is too young to tell.
 pub fn Scan.speed(self) -> F64? {
-  if @running.measured >= warm_up { @running.speed } else { none }
+  if @at_most.measured >= warm_up { @pace } else { none }
 }
 
-fn Scan.move_to(edit self, offset: Offset, ran: Duration) {
-  @running.record(offset - @cursor.offset, @idle, ran)
+// Its speed if none of its pauses was spent waiting.
+pub fn Scan.top_speed(self) -> F64 { @at_most.speed }
+
+// The speed is measured from one move to the next, so that a reader that takes a large tile and
+// then computes for a while has a steady speed.
+fn Scan.move_to(edit self, offset: Offset, ran: Duration, held: Duration) {
+  bytes = F64(offset - @cursor.offset)
+  took = @idle + ran
+  paused = @held + held
+  @rest.record(@idle, ran, paused)
+  memory = max(shortest_memory, @rest.length() * rests_remembered)
+
+  // A pause can hide a rest, or as long as the reader would usually take over what it read next.
+  usual = Duration.from_float_seconds(bytes / @pace) else forever
+  hidden = min(paused, max(@rest.length() + ran, usual - took))
+
+  @at_most.record(bytes, took, memory)
+  @at_least.record(bytes, took + hidden, memory)
+  @pace = min(max(@pace, @at_least.speed), @at_most.speed)
   @cursor.offset = offset
   @idle = 0s
+  @held = 0s
 }
 
 fn Scan.advance(
@@ -61,6 +95,7 @@ fn Scan.advance(
   before: [Cursor],
   cursors: [Cursor],
   ran: Duration,
+  held: Duration,
   stall: Duration,
 ) -> Break? {
   cursor = cursors.first_where(each => is_same_stream(each, @cursor)) else {
@@ -73,7 +108,7 @@ fn Scan.advance(
 
   if cursor.offset < @cursor.offset { return :sought_backward }
   if cursor.offset > @cursor.offset {
-    @move_to(cursor.offset, ran)
+    @move_to(cursor.offset, ran, held)
     return none
   }
 
@@ -83,6 +118,7 @@ fn Scan.advance(
   }
 
   @idle += ran
+  @held += held
   if @idle >= stall { :stalled } else { none }
 }
 
@@ -137,8 +173,15 @@ spec fn Tracker.reads_nothing_behind(self, place: Cursor, margin: Int, cursors: 
   }
 }
 
-// Takes in a new look. `ran` is how long the process was free to run since the last one.
-pub fn Tracker.follow(edit self, cursors: [Cursor], ran: Duration, policy: Policy) -> Break? {
+// Takes in a new look. Since the last one, the process was free to run for `ran`, and paused for
+// `held`.
+pub fn Tracker.follow(
+  edit self,
+  cursors: [Cursor],
+  ran: Duration,
+  policy: Policy,
+  held: Duration = 0s,
+) -> Break? {
   claim if old @scan is none { result is none }
   claim if old @scan is some(before) and result is none {
     (old self).goes_on(cursors, ran, policy) and @scan?.cursor.file == before.cursor.file
@@ -157,7 +200,7 @@ pub fn Tracker.follow(edit self, cursors: [Cursor], ran: Duration, policy: Polic
 
   before = replace(edit @last_seen, copy cursors)
   if edit @scan is some(scan) {
-    if scan.advance(before, cursors, ran, policy.stall) is some(ending) {
+    if scan.advance(before, cursors, ran, held, policy.stall) is some(ending) {
       @scan = none
       return ending
     }

@@ -63,7 +63,10 @@ test "a reader stalls after a second of running without moving" {
 
 test "time spent paused is neither a stall nor slowness" {
   var tracker = steady()
-  for _ in 0..100 { expect tracker.follow([at(4000)], 0s, tuning) is none }
+  for _ in 0..100 {
+    expect tracker.follow([at(4000)], 0s, tuning, held: 125ms) is none
+  }
+
   _ = tracker.look([at(5000)])
   expect tracker.speed() == 8000.0
 }
