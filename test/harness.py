@@ -12,6 +12,7 @@ import threading
 import time
 
 DETECTOR = os.path.join(os.path.dirname(os.path.abspath(__file__)), "detector.py")
+FAMILY = os.path.join(os.path.dirname(DETECTOR), "family.py")
 STRIP_SIZE = 1 << 32
 NAME_SIZE = 15  # Linux cuts a process's name to this.
 _cleanup = contextlib.ExitStack()
@@ -44,6 +45,18 @@ def start(command, **options):
     process = subprocess.Popen(command, **options)
     _cleanup.callback(process.wait)
     _cleanup.callback(process.kill)
+    return process
+
+
+def start_group(command, **options):
+    """Starts a process in a session of its own, which ends with the scenario, children and all."""
+    process = start(command, start_new_session=True, **options)
+
+    @_cleanup.callback
+    def kill_group():
+        with contextlib.suppress(ProcessLookupError):
+            os.killpg(process.pid, signal.SIGKILL)
+
     return process
 
 
@@ -88,6 +101,15 @@ class Detector:
     def offset(self):
         with open(f"/proc/{self.pid}/fdinfo/3") as info:
             return int(info.readline().split()[1])
+
+
+class Family:
+    """A detector with several processes, of which `readers` read the strip."""
+
+    def __init__(self, shape, readers=1, tiles=10_000, tiles_per_worker=100):
+        command = [sys.executable, FAMILY, shape, str(tiles), str(tiles_per_worker)]
+        self.process = start_group(command, stdout=subprocess.PIPE)
+        self.readers = {int(self.process.stdout.readline()) for _ in range(readers)}
 
 
 class Prompt:
@@ -150,6 +172,10 @@ class Convoy:
 
     def wait_for(self, text):
         wait_until(lambda: text in self.report(), repr(text))
+
+    def pids_that(self, text):
+        """The processes that the report has said this of."""
+        return {int(pid) for pid in re.findall(r"\[(\d+)\] " + re.escape(text), self.report())}
 
     def group_of(self, detector):
         """The group that the report last put the detector in, or None."""
