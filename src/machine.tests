@@ -48,3 +48,7 @@ pub fn id_of(file: Path) -> FileId {
   details = file_details.metadata(file, follow: true) else panic("the file exists")
   FileId { device: details.device, inode: details.inode }
 }
+
+pub fn seek(pid: Int, descriptor: Int, offset: Int) {
+  put("/proc/{pid}/fdinfo/{descriptor}", "pos:\t{offset}\nflags:\t0100000\n")
+}
