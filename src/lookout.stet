@@ -6,6 +6,7 @@ import ./meters { Counters, Reads, Whole }
 import ./procfs { Status }
 import ./readers { Condition, Pid, ProcessId, Sighting, Standing }
 import ./scans { Cursor, FileId }
+import ./sharing { Handle, Sharing }
 
 // Searching a whole machine takes a while, so it's done a slice at a time between looks. The
 // slices are at most `search_rest` apart, however far apart the looks are.
@@ -52,6 +53,7 @@ pub type Lookout {
   pub readonly only: List<ProcessId>,  // if it's empty, any process may be a reader
   known: Map<ProcessId, Sighting> = Map(),
   census: Census?,  // none if jobs aren't looked for
+  sharing: Sharing = Sharing.new(),
   strangers: Round = Round {},
 
   // Known readers have their own round, so that a change of files is soon seen on a busy machine.
@@ -104,6 +106,13 @@ fn Lookout.search_batch(edit self, batch: Batch) {
   status = unless_hidden(() => procfs.status(batch.pid)) else return
   process = ProcessId { pid: batch.pid, start_time: status.start_time }
   if @only.is_empty() or @only.has(process) {
+    // It may have its descriptor from its parent, so that one is searched next.
+    if not @known.has(process)
+        and Pid.of(status.parent) is some(parent)
+        and parent != Process.pid() {
+      @strangers.unsearched.push(parent)
+    }
+
     edit seen = @known.get_or_insert(process, Sighting { name: status.name, cursors: [] })
     seen.cursors.retain(cursor => not batch.descriptors.has(cursor.descriptor))
     seen.cursors.extend(found)
@@ -183,6 +192,10 @@ fn counters_of(pid: Pid, child_faults: Int) -> Counters? {
   if threads.is_empty() { none } else { Counters { threads, whole } }
 }
 
+fn has_children(pid: Pid) -> Bool {
+  unless_hidden(() => some(procfs.has_children(pid))) else false
+}
+
 spec fn was_seen_gone(process: ProcessId) -> Bool {
   any procfs.status(pid) returned found {
     pid == process.pid
@@ -199,6 +212,7 @@ fn look_again(
   last: Sighting,
   standing: Standing,
   files: [FileId],
+  sees_everyone: Bool,
 ) -> Sighting? {
   at_first = try live_status(process)
   thread = at_first.stand_in else process.pid
@@ -214,6 +228,11 @@ fn look_again(
     counters_of(process.pid, at_first.child_faults)
   }
 
+  // A child may not have been found yet, or may be too brief ever to be.
+  may_share_unseen = not sees_everyone
+    or at_first.child_faults > 0
+    or (counters is not none and has_children(process.pid))
+
   // This is read last, so that it shows the offsets to have been this process's, and not those of
   // a new one with its pid.
   status = try live_status(process)
@@ -223,7 +242,15 @@ fn look_again(
     found.whole = none
   }
 
-  Sighting { name: status.name, condition: condition_of(status), standing, cursors, counters }
+  Sighting {
+    name: status.name,
+    condition: condition_of(status),
+    standing,
+    cursors,
+    parent: status.parent,
+    may_share_unseen,
+    counters,
+  }
 }
 
 fn standings_of(pids: [Pid], edit census: Census?) -> Map<Pid, Standing> {
@@ -235,7 +262,9 @@ fn standings_of(pids: [Pid], edit census: Census?) -> Map<Pid, Standing> {
 pub fn Lookout.look(edit self) -> Map<ProcessId, Sighting> {
   // A process is only forgotten, and its allowance with it, once /proc has shown that it's gone.
   claim every process, _ in old @known { @known.has(process) or was_seen_gone(process) }
-  claim if succeeds { identical(result, @known) }
+  claim if succeeds {
+    every process: ProcessId { result.has(process) == @known.has(process) }
+  }
 
   // A reader is only free of any job if this look itself has found it so.
   claim if succeeds {
@@ -250,7 +279,13 @@ pub fn Lookout.look(edit self) -> Map<ProcessId, Sighting> {
     standing = standings.get(process.pid) else :unchecked
 
     // A process that's only hidden is kept, or it would come back with a new allowance.
-    sighting = look_again(process, last, standing, @files) catch e {
+    sighting = look_again(
+      process,
+      last,
+      standing,
+      @files,
+      sees_everyone: @only.is_empty(),
+    ) catch e {
       if is_own_trouble(e) { fail e }
       Sighting { name: last.name, cursors: [] }
     }
@@ -259,5 +294,13 @@ pub fn Lookout.look(edit self) -> Map<ProcessId, Sighting> {
   }
 
   @known = sightings
+  unread = @sharing.find_unread(sightings)
+  for process, edit seen in sightings {
+    seen.unread = seen.cursors
+      .filter(cursor => unread.has(Handle(process, cursor)))
+      .map(cursor => cursor.descriptor)
+    seen.cursors.retain(cursor => not unread.has(Handle(process, cursor)))
+  }
+
   sightings
 }

@@ -210,7 +210,7 @@ test "each thread's reads are measured, if the kernel counts them" {
 
   for thread in [10, 11] {
     io.make_folders("/proc/10/task/{thread}")
-    put("/proc/10/task/{thread}/io", "rchar: {thread}\nread_bytes: 4\n")
+    put("/proc/10/task/{thread}/io", "rchar: {thread}\nwchar: 0\nread_bytes: 4\n")
   }
 
   lookout.finish_search()
@@ -225,7 +225,7 @@ test "a process's reads are measured once more after it closes the file, and the
   run(10)
   open(10, 3, "/strip")
   io.make_folders("/proc/10/task/10")
-  put("/proc/10/task/10/io", "rchar: 8\nread_bytes: 4\n")
+  put("/proc/10/task/10/io", "rchar: 8\nwchar: 0\nread_bytes: 4\n")
   lookout.finish_search()
   io.remove("/proc/10/fdinfo/3")
   for is_measured in [true, false] {
@@ -347,4 +347,36 @@ test "a huge session is read less often, and nobody is taken to be free in betwe
   expect lookout.standings() == [first]
   expect lookout.standings() == [between]
   expect lookout.standings() == [first]
+}
+
+test "a reader's parent is searched next, and not at the end of a long search" {
+  var lookout = watch()
+  for pid in 10..500 { run(pid) }
+  run(500, parent: 10)
+  for pid in [10, 500] { open(pid, 3, "/strip") }
+  with Clock = BusyClock { time: Clock.monotonic() } {
+    while lookout.offsets().is_empty() { lookout.search() }
+    lookout.search()
+  }
+
+  expect lookout.offsets() == [(10, [0]), (500, [0])]
+}
+
+test "a lone process whose reads aren't counted is a reader, unless it may have unseen company" {
+  company = each("none", "child", "unlisted", "sibling")
+  listed: List<ProcessId> = [ProcessId { pid: 10, start_time: 5 }]
+  var lookout = watch(only: if company == "unlisted" { listed } else { [] })
+  holders: List<Int> = if company == "sibling" { [10, 11] } else { [10] }
+  for pid in holders {
+    run(pid)
+    open(pid, 3, "/strip")
+    io.make_folders("/proc/{pid}/task/{pid}")
+    put("/proc/{pid}/task/{pid}/io", "rchar: 0\nwchar: 0\nread_bytes: 0\n")
+  }
+
+  put("/proc/10/task/10/children", if company == "child" { "12 " } else { "" })
+  lookout.finish_search()
+  _ = lookout.look()
+  for pid in holders { machine.seek(pid, 3, 100) }
+  expect lookout.look().all((_, seen) => seen.unread == if company == "none" { [] } else { [3] })
 }

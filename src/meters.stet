@@ -1,12 +1,14 @@
 // Adds up how much a process reads, from the kernel's counters.
 
-// In bytes. `requested` is what read calls returned, from the cache or not.
-pub data Reads { requested: Int = 0, from_storage: Int = 0 }
+// In bytes. `requested` is what read calls returned, from the cache or not. `written` is what write
+// calls took, which shows whether a process passes on what it reads.
+pub data Reads { requested: Int = 0, from_storage: Int = 0, written: Int = 0 }
 
 pub fn Reads.plus(self, other: Reads) -> Reads {
   Reads {
     requested: @requested + other.requested,
     from_storage: @from_storage + other.from_storage,
+    written: @written + other.written,
   }
 }
 
@@ -20,14 +22,20 @@ pub data Counters { threads: Map<Int, Reads>, whole: Whole? = none }
 // Counters only go back if a new thread has taken over an old one's id.
 fn growth(before: Reads?, now: Reads) -> Reads {
   then = before else return now
-  if now.requested < then.requested or now.from_storage < then.from_storage { return now }
+  if now.requested < then.requested
+      or now.from_storage < then.from_storage
+      or now.written < then.written {
+    return now
+  }
+
   Reads {
     requested: now.requested - then.requested,
     from_storage: now.from_storage - then.from_storage,
+    written: now.written - then.written,
   }
 }
 
-fn Counters.since(self, before: Counters) -> Reads {
+pub fn Counters.since(self, before: Counters) -> Reads {
   if before.whole is some(then) and @whole is some(now) and now.child_faults == then.child_faults {
     return growth(then.reads, now.reads)
   }

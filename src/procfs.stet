@@ -73,6 +73,7 @@ fn parse_reads(lines: [u8]) -> Reads? {
   Reads {
     requested: try (try field(lines, "rchar")).to_int(),
     from_storage: try (try field(lines, "read_bytes")).to_int(),
+    written: try (try field(lines, "wchar")).to_int(),
   }
 }
 
@@ -83,6 +84,9 @@ pub fn pids() -> List<Pid> { numbers_in("/proc").filter_map(number => Pid.of(num
 pub fn descriptors(pid: Pid) -> List<Int> { numbers_in("/proc/{pid}/fdinfo") }
 
 pub fn threads(pid: Int) -> List<Int> { numbers_in("/proc/{pid}/task") }
+
+// Linux lists each thread's apart, and this only asks about the main one's.
+pub fn has_children(pid: Pid) -> Bool { not io.read("/proc/{pid}/task/{pid}/children").is_empty() }
 
 pub fn reads(pid: Pid) -> Reads? { parse_reads(io.read("/proc/{pid}/io")) }
 
@@ -155,4 +159,4 @@ test parse_read_only {
 }
 
 expect parse_reads("rchar: 6976\nwchar: 1\nread_bytes: 45056\nwrite_bytes: 2\n")
-  == Reads { requested: 6976, from_storage: 45056 }
+  == Reads { requested: 6976, from_storage: 45056, written: 1 }

@@ -30,7 +30,10 @@ pub data Sighting {
   name: Text,
   condition: Condition = :running,
   standing: Standing = :unchecked,
-  cursors: List<Cursor>,  // those on watched files
+  cursors: List<Cursor>,   // those on watched files, apart from the ones in `unread`
+  unread: List<Int> = [],  // the descriptors that it only shares with whoever is moving them
+  parent: Int = 0,
+  may_share_unseen: Bool = false,  // with a process that the look doesn't cover
   counters: Counters? = none,
 }
 
@@ -48,6 +51,7 @@ pub type Reader {
   pub is_caught_up: Bool = false,  // so its pause only goes on to last the minimum
   pub readonly slow_for: Duration = 0s,
   pub readonly has_scanned: Bool = false,
+  pub readonly has_file_open: Bool = false,
   pub readonly last_move: MonotonicTime,  // the latest look that found it at a new offset
   last_look: MonotonicTime,
   held_at_last_look: Duration = 0s,
@@ -151,6 +155,7 @@ pub fn Reader.observe(edit self, sighting: Sighting, now: MonotonicTime, policy:
   @name = sighting.name
   @condition = sighting.condition
   @standing = sighting.standing
+  @has_file_open = not sighting.cursors.is_empty() or not sighting.unread.is_empty()
   @meter.record(sighting.counters)
   @held_at_last_look = @allowance.held(now)
 

@@ -138,9 +138,6 @@ pub type Tracker { pub readonly scan: Scan? = none, pub readonly last_seen: List
 
 pub fn Tracker.new() -> Tracker { Tracker {} }
 
-// Whether the process had any watched file open at the last look.
-pub fn Tracker.has_file_open(self) -> Bool { not @last_seen.is_empty() }
-
 // Whether `cursors` show that the scan has gone on, with no backward seek, stall or change of file.
 pub spec fn Tracker.goes_on(self, cursors: [Cursor], ran: Duration, policy: Policy) -> Bool {
   @scan is some(scan) and any cursor in cursors {

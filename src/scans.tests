@@ -20,7 +20,7 @@ fn Tracker.speed(self) -> F64? { (try @scan).speed() }
 test "an open file isn't a scan until its offset moves forward" {
   var tracker = Tracker.new()
   for offset in [500, 500, 100] { expect tracker.look([at(offset)]) is none }
-  expect tracker.scan is none and tracker.has_file_open()
+  expect tracker.scan is none and tracker.last_seen == [at(100)]
 
   expect tracker.look([at(200)]) is none
   expect tracker.scan?.cursor == at(200) and tracker.speed() is none

@@ -61,7 +61,7 @@ fn Session.finish(edit self) {
 }
 
 fn Session.is_done(edit self) -> Bool {
-  if @fleet.readers.any(reader => reader.tracker.has_file_open()) { return false }
+  if @fleet.readers.any(reader => reader.has_file_open) { return false }
 
   // The first reader is waited for, unless there can't be one.
   if @fleet.tally().readers == 0 {
