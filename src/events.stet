@@ -1,5 +1,5 @@
 // The things that happen to readers, as they're reported.
-import ./readers { GroupId, Pid, Reader }
+import ./readers { GroupId, Pid, Reader, Role }
 import ./scans { Break }
 import ./tallies { Tally }
 
@@ -17,7 +17,7 @@ pub type Change =
   | used_up_for_now(percent_needed: Int?)
   | refused_signal
   | spared
-  | summed_up(Tally, scanning_time: Duration, has_scanned: Bool)
+  | summed_up(Tally, scanning_time: Duration, Role)
 
 pub data Event { name: Text, pid: Pid, change: Change }
 
@@ -26,5 +26,5 @@ pub fn about(reader: Reader, take change: Change) -> Event {
 }
 
 pub fn summing_up(reader: Reader) -> Event {
-  about(reader, :summed_up(tallies.of(reader), reader.allowance.scanned, reader.has_scanned))
+  about(reader, :summed_up(tallies.of(reader), reader.allowance.scanned, reader.role))
 }

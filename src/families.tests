@@ -230,3 +230,23 @@ test "two workers that read through one descriptor are each paced on their own a
   world.run(10s)
   world.expect_paced(spared.pid)
 }
+
+test "a boss that hands its scan over to its workers leaves its group, and is told why" {
+  var world = world_of(Family { shape: :boss_reads(:number, :number), workers: each(1, 2) })
+  world.run(each(500ms, 3s))
+  world.family.shape = :workers_read(:number)
+
+  // Workers that were there all along could just be standing in for the boss while it's paused.
+  are_new = each(true, false)
+  if are_new { world.replace_workers() }
+  for pid in copy world.workers { world.programs[pid].reads_strip = true }
+  world.run(if are_new { 750ms } else { 6s })
+
+  world.programs[boss].reads_strip = false
+  world.run(2s)
+  expect world.log.any(event => {
+    event.pid == boss and event.change is :left(_, :broke(:left_it_to_another))
+  })
+
+  for pid in world.workers { expect world.reader(pid).group == world.reader(crop).group }
+}

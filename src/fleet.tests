@@ -359,7 +359,7 @@ test "the totals are what the programs went through, even after one exits" {
 
   pauses = world.log.count(event => event.change is :resumed(_, _))
   expect pauses > 0 and world.fleet.tally() == Tally { readers: 3, pauses, held }
-  expect world.log.any(event => event.pid == 12 and event.change is :summed_up(_, _, true))
+  expect world.log.any(event => event.pid == 12 and event.change is :summed_up(_, _, :scans))
 }
 
 fn World.spared(self) -> List<Int> {

@@ -37,6 +37,9 @@ pub data Sighting {
   counters: Counters? = none,
 }
 
+// The most that a process has been seen to do with a watched file.
+pub type Role = holds | shares | scans
+
 pub type Reader {
   pub readonly process: ProcessId,
   pub readonly name: Text,
@@ -50,7 +53,7 @@ pub type Reader {
   pub was_spared: Bool = false,    // a pause, for being a job
   pub is_caught_up: Bool = false,  // so its pause only goes on to last the minimum
   pub readonly slow_for: Duration = 0s,
-  pub readonly has_scanned: Bool = false,
+  pub readonly role: Role = :holds,
   pub readonly has_file_open: Bool = false,
   pub readonly last_move: MonotonicTime,  // the latest look that found it at a new offset
   last_look: MonotonicTime,
@@ -160,10 +163,12 @@ pub fn Reader.observe(edit self, sighting: Sighting, now: MonotonicTime, policy:
   @held_at_last_look = @allowance.held(now)
 
   former_offset = @offset()
+  is_handed_over = @tracker.scan is some(scan) and sighting.unread.has(scan.cursor.descriptor)
   ending = @tracker.follow(sighting.cursors, ran, policy, held: now - @last_look - ran)
   if ending is not none { @group = none }
   if @offset() != former_offset { @last_move = now }
-  if @tracker.scan is not none { @has_scanned = true }
+  if @role is :holds and not sighting.unread.is_empty() { @role = :shares }
+  if @tracker.scan is not none { @role = :scans }
 
   // There's no telling when a stop or a break came, so both looks have to find it scanning.
   was_stopped = @is_stopped_by_another
@@ -173,7 +178,7 @@ pub fn Reader.observe(edit self, sighting: Sighting, now: MonotonicTime, policy:
   }
 
   @last_look = now
-  ending
+  ending.map(why => if is_handed_over { Break.left_it_to_another } else { why })
 }
 
 pub fn Reader.join(edit self, group: GroupId) {

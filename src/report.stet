@@ -1,7 +1,7 @@
 // Words what happened, a line at a time.
 import printf
 import ./events { Departure, Event, Release }
-import ./readers { Condition, GroupId, Reader, Standing }
+import ./readers { Condition, GroupId, Reader, Role, Standing }
 import ./scans { FileId }
 import ./tallies { Tally }
 
@@ -21,13 +21,14 @@ fn group_title(group: GroupId, names: FileNames) -> Text {
 }
 
 table departure_text(departure: Departure) -> Str {
-  :broke(:sought_backward) => "it sought backward"
-  :broke(:stalled)         => "it stalled"
-  :broke(:changed_files)   => "it changed files"
-  :broke(:closed_file)     => "it closed the file"
-  :too_slow                => "it's persistently slow"
-  :out_of_reach            => "it's out of reach"
-  :exited                  => "it exited"
+  :broke(:sought_backward)    => "it sought backward"
+  :broke(:stalled)            => "it stalled"
+  :broke(:changed_files)      => "it changed files"
+  :broke(:closed_file)        => "it closed the file"
+  :broke(:left_it_to_another) => "another process is reading through its descriptor"
+  :too_slow                   => "it's persistently slow"
+  :out_of_reach               => "it's out of reach"
+  :exited                     => "it exited"
 }
 
 table release_text(release: Release) -> Str {
@@ -37,6 +38,12 @@ table release_text(release: Release) -> Str {
   :may_be_job    => "it may have become a job"
   :exited        => "it exited"
   :shutting_down => "convoy is stopping"
+}
+
+table role_text(role: Role) -> Str {
+  :holds  => "; its offset was never seen to advance"
+  :shares => "; it only shared another process's descriptor"
+  :scans  => ""
 }
 
 fn share_text(held: Duration, scanning_time: Duration) -> Text {
@@ -104,10 +111,8 @@ pub fn event_line(event: Event, names: FileNames) -> Text {
       "has used up its allowance for now: keeping with its group takes about {percent}%"
     :refused_signal => "may not be signaled, and won't be paused"
     :spared => "is a shell's job, and won't be paused: start it with setsid, or give --pause-jobs"
-    :summed_up(tally, scanning_time, has_scanned) => {
-      totals = "in all: {tally_text(tally, share_text(tally.held, scanning_time))}"
-      if has_scanned { totals } else { "{totals}; its offset was never seen to advance" }
-    }
+    :summed_up(tally, scanning_time, role) =>
+      "in all: {tally_text(tally, share_text(tally.held, scanning_time))}{role_text(role)}"
   }
 
   "{label(event.name, event.pid)} {what}"

@@ -93,11 +93,11 @@ test "a reader that has just been resumed isn't listed as stopped, unless the ne
 
 test "a reader's time held is a rounded share of its scanning time, if it had any" {
   tally = Tally { pauses: 10, held: 2399ms }
-  expect line(:summed_up(tally, 5.9s, true))
+  expect line(:summed_up(tally, 5.9s, :scans))
     == "cloud[41] in all: 10 pauses (2.399s, 41% of its scanning time), reads not measured"
-  expect line(:summed_up(Tally {}, 1s, true))
+  expect line(:summed_up(Tally {}, 1s, :scans))
     .contains("0 pauses (0.000s, 0% of its scanning time),")
-  expect line(:summed_up(Tally {}, 0s, each(false, true))).contains("0 pauses (0.000s),")
+  expect line(:summed_up(Tally {}, 0s, each(Role.all))).contains("0 pauses (0.000s),")
 }
 
 test state_text {

@@ -10,7 +10,7 @@ pub type Offset = Int where 0 <= it
 pub data Cursor { descriptor: Int, file: FileId, offset: Offset }
 
 // Why a scan ended.
-pub type Break = sought_backward | stalled | changed_files | closed_file
+pub type Break = sought_backward | stalled | changed_files | closed_file | left_it_to_another
 
 // A speed isn't trusted until it has been measured for this long.
 const warm_up = 250ms

@@ -30,6 +30,8 @@ def a_wrapper_isnt_paused_and_gets_nobody_split_off():
     convoy.wait_for("it's out of reach")
     convoy.stop()
     assert wrapper.pid not in convoy.pids_that("joins") | convoy.pids_that("is paused")
+    assert f"timeout[{wrapper.pid}] in all: 0 pauses" in convoy.report()
+    assert convoy.report().count("it only shared another process's descriptor") == 1
     assert "has used up" in convoy.report() and "persistently slow" not in convoy.report()
 
 
