@@ -58,7 +58,7 @@ The rest:
 - Processes that share one descriptor, as a wrapper and its child do, are each a reader at the same offset.
 - Only the net movement between two looks is seen.
 - A reader joins a group once its speed has been measured for 250 ms, and again after a backward seek, a stall or a change of file. Time spent paused doesn't count toward a stall, or make a reader seem slow.
-- A speed is an average over about the last second, or four of the reader's longest recent rests if that's longer. So a reader that works in batches can be misjudged for its first few, and takes longer to be found slow.
+- A speed is an average over about the last second, or six times the reader's longest recent rest if that's longer. So a reader that works in batches can be misjudged for its first few, and takes longer to be found slow.
 - A sleep can run on during a pause. So a paused reader's speed only falls if it reads less in its running time, and only rises by what its pauses can't explain. A pause explains the first move after it, and can hide a rest as long as the reader's longest recent one. So a leader whose runs between pauses are much shorter than its rests isn't seen to speed up. A reader is only split off if it's slow in its running time.
 - A leader that hasn't moved for `--stall`, counting its pauses, isn't paused again until it moves. So one that hangs leaves within about twice `--stall` and one pause.
 - A reader with no company has a group of its own, and groups merge when they're within `--reach` and alike in speed.

@@ -826,11 +826,12 @@ test "it stays with a steady one of the same speed" {
 }
 
 test "a reader that really slows down is split off" {
-  var world = world_in([steady(20), each(steady(20), in_batches)])
+  (at_first, time) = each((steady(20), 10s), (in_batches, 15s))
+  var world = world_in([steady(20), at_first])
   world.run(10s)
   expect world.is_together()
   world.programs[1].rhythm = steady(5)
-  world.run(10s)
+  world.run(time)
   expect world.log.any(event => event.pid == 11 and event.change is :left(_, :too_slow))
 }
 
@@ -846,12 +847,12 @@ fn Habit.at(self, mib_a_second: Int) -> Rhythm {
   Rhythm { tile, batch: @batch, gap: @gap * 1ms, rest: @rest * 1ms }
 }
 
-test "after a few batches, a speed is within a quarter of the true one, whatever the rests" (
+test "after a few batches, a speed is within a fifth of the true one, whatever the rests" (
   habit: Habit,
 ) {
   var world = world_in([habit.at(20), steady(1)])
-  world.run(1s + 6 * habit.cycle())
-  world.watch(1s + 2 * habit.cycle(), now => now.is_listed(0, 15, 25))
+  world.run(1s + 8 * habit.cycle())
+  world.watch(1s + 2 * habit.cycle(), now => now.is_listed(0, 16, 24))
 }
 
 fn World.has_split(self) -> Bool { @log.any(event => event.change is :left(_, :too_slow)) }
@@ -875,7 +876,7 @@ test "nor is anyone split off among three that sleep for longer" {
   expect world.is_together() and world.programs[2].held > 5s and not world.has_split()
 }
 
-type Pace = Int where 14 <= it <= 20  // in MiB/s, so the slowest has 70% of the fastest's
+type Pace = Int where 12 <= it <= 20  // in MiB/s, so the slowest has 60% of the fastest's
 type HeadStartMib = Int where 0 <= it <= 600
 
 test "however a leader sleeps and is paused, it isn't taken for faster, and nobody is split off" (

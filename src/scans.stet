@@ -16,9 +16,9 @@ pub type Break = sought_backward | stalled | changed_files | closed_file | left_
 const warm_up = 250ms
 
 // A speed is an average over about this much of the latest time, or this many of the reader's rests
-// if that's longer. So a rest only takes about a fifth off it, and the next batch puts that back.
+// if that's longer. So a rest only takes about a seventh off it, and the next batch puts that back.
 const shortest_memory = 1s
-const rests_remembered = 4
+const rests_remembered = 6
 
 // A rest is forgotten over this many times its length, so that it outlasts a long batch.
 const rest_lifetime = 32
