@@ -258,12 +258,32 @@ fn standings_of(pids: [Pid], edit census: Census?) -> Map<Pid, Standing> {
   unless_hidden(() => some(taken.standings(pids))) else Map.of(pids, pid => (pid, Standing.hidden))
 }
 
+fn set_aside(edit sightings: Map<ProcessId, Sighting>, unread: Set<Handle>) {
+  claim every process, seen in sightings {
+    every cursor in seen.cursors { not unread.has(Handle(process, cursor)) }
+  }
+
+  for process, edit seen in sightings {
+    seen.unread = seen.cursors
+      .filter(cursor => unread.has(Handle(process, cursor)))
+      .map(cursor => cursor.descriptor)
+    seen.cursors.retain(cursor => not unread.has(Handle(process, cursor)))
+  }
+}
+
 // Looks at each process that has been found, and hasn't exited.
 pub fn Lookout.look(edit self) -> Map<ProcessId, Sighting> {
   // A process is only forgotten, and its allowance with it, once /proc has shown that it's gone.
   claim every process, _ in old @known { @known.has(process) or was_seen_gone(process) }
   claim if succeeds {
     every process: ProcessId { result.has(process) == @known.has(process) }
+  }
+
+  // A process isn't at any offset that this look found another to be moving.
+  claim if succeeds {
+    last Sharing.find_unread returned unread and every process, seen in result {
+      every cursor in seen.cursors { not unread.has(Handle(process, cursor)) }
+    }
   }
 
   // A reader is only free of any job if this look itself has found it so.
@@ -295,12 +315,6 @@ pub fn Lookout.look(edit self) -> Map<ProcessId, Sighting> {
 
   @known = sightings
   unread = @sharing.find_unread(sightings)
-  for process, edit seen in sightings {
-    seen.unread = seen.cursors
-      .filter(cursor => unread.has(Handle(process, cursor)))
-      .map(cursor => cursor.descriptor)
-    seen.cursors.retain(cursor => not unread.has(Handle(process, cursor)))
-  }
-
+  set_aside(edit sightings, unread)
   sightings
 }
