@@ -1,6 +1,7 @@
 # Notes
 
 ## Open questions about the spec
+- **Who's the reader when a parent and its child both read and write as much as their offset moves?** The parent is, which is right for a reader that feeds a worker, and wrong for a wrapper that relays its child's output. There rule 13 can fail. Pausing neither would keep the rule, but leave the reader that feeds a worker unpaced.
 - **Should a leader be left to run until its speed has settled?** It isn't, so as to go on pausing as before. But its rests can't be seen while it's paused nearly all the time. So one with a head start that's paused during its first batch keeps that batch's speed while the gap closes. If that's about twice the rear's, the rear can be split off until the leader has run for a few batches.
 
 ## Rules that must always hold
@@ -16,7 +17,8 @@
 10. Nothing but scanning earns allowance, and no process spends or changes another's.
 11. Convoy plans no pause that's shorter than `--min-pause`.
 12. Without `--min-pause`, or with `0s`, no pause is put off or drawn out for being short.
-13. Once speeds have settled, a reader isn't split off as slow if its true pace is well over `--slow` of the fastest's.
+13. No detector is held beyond its allowance through a worker or wrapper that doesn't read the strip. Such a process is never paused, and has no say in who's grouped, paused or split off.
+14. Once speeds have settled, a reader isn't split off as slow if its true pace is well over `--slow` of the fastest's.
 
 ## Other rules that a user would notice
 The owner has settled these nine:
@@ -26,7 +28,7 @@ The owner has settled these nine:
 - Where /proc hides processes, nobody is paused without `--pause-jobs`, not even a reader that was started with `setsid`.
 - Any process that's reading a file that the operator names may be paused, unless another rule spares it. Readers of other files are never touched.
 - A reader that keeps the old file open has changed files when a look finds that its offset there has stood still, and its offset in another watched file has moved. Just opening the other file isn't a change, and nor is moving in both between two looks. So a program that takes slower turns between two watched files leaves its group at each turn. To pace that one, watch only one of them. One that goes on to an unwatched file only leaves when it stalls.
-- A reader that moves two descriptors in one file is at the rear one, if they're more than `--lead` apart. So a leader isn't paced if it keeps reading an index through a second descriptor, or has inherited a slower reader's. A descriptor only counts once it has been seen to move, so until then the reader can be paused for the front one.
+- A reader that moves two descriptors in one file is at the rear one, if they're more than `--lead` apart. So a leader isn't paced if it keeps reading an index through a second descriptor. One that it has inherited, and doesn't read through, doesn't count. A descriptor only counts once it has been seen to move, so until then the reader can be paused for the front one.
 - A forward skip counts toward a reader's speed. So after a long skip, its companions can be split off as slow until its speed has settled.
 - Readers that use `pread` or `mmap` are only measured.
 
@@ -55,7 +57,10 @@ The rest:
 - A convoy is refused after trying for under 100 ms, in case the other is just being refused itself. If several of its files are taken, it names one of them, and if it was given that one twice, by the later name.
 - A frozen convoy keeps its files. A new convoy gives each reader a new allowance.
 - Convoy exits with 1 if it can't make a file's lock, and with 2 if a name passes to another file while it's starting.
-- Processes that share one descriptor, as a wrapper and its child do, are each a reader at the same offset.
+- A child is taken to share its parent's descriptor on a file until their offsets have been seen apart. So if each has opened the file, and they read in step, the child is only paced once they drift or the parent has been paused. Processes that share one without a parent that holds it are each a reader, unless they read next to nothing.
+- Next to nothing is under a thousandth of the offset's moves. A process that nobody else could be sharing with is a reader however little it reads. If Linux doesn't count reads at all, processes that share a descriptor aren't paced.
+- Readers that share a descriptor are each listed at its offset and its speed. One that stops reading while another goes on leaves its group, and the report gives that as "another process is reading through its descriptor".
+- A process that only shares a descriptor is still measured, counted among the total's readers, and waited for by `--until-done`.
 - Only the net movement between two looks is seen.
 - A reader joins a group once its speed has been measured for 250 ms, and again after a backward seek, a stall or a change of file. Time spent paused doesn't count toward a stall, or make a reader seem slow.
 - A speed is an average over about the last second, or six times the reader's longest recent rest if that's longer. So a reader that works in batches can be misjudged for its first few, and takes longer to be found slow.

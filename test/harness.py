@@ -108,6 +108,7 @@ class Family:
 
     def __init__(self, shape, readers=1, tiles=10_000, tiles_per_worker=100):
         command = [sys.executable, FAMILY, shape, str(tiles), str(tiles_per_worker)]
+        self.started = time.monotonic()
         self.process = start_group(command, stdout=subprocess.PIPE)
         self.readers = {int(self.process.stdout.readline()) for _ in range(readers)}
 

@@ -1,6 +1,7 @@
 #!/usr/bin/env python3
 """Checks that a detector isn't held through workers that never read the strip."""
 import re
+import time
 
 from harness import Convoy, Detector, Family, scenario, sparse_file
 
@@ -25,6 +26,13 @@ for shape in ["number", "tile"]:
         paused, held = pace(cloud, "cloud=1s")
         # The margin is for pauses that end late on a busy machine.
         assert paused == cloud.readers and 0.9 < held < 1.1, (shape, paused, held)
+
+
+@scenario
+def it_is_only_slowed_by_what_it_earns():
+    cloud = Family("number", tiles=300)
+    paused, held = pace(cloud, "cloud=1s+20%")
+    assert paused == cloud.readers and 1.1 < held < 1.1 + 0.2 * (time.monotonic() - cloud.started - held), held
 
 
 @scenario
